@@ -1,0 +1,46 @@
+// A tax practice's client service, which divides a couple's joint file into two. NOTES.md has the
+// rules that must always hold. Any number of copies can share the database.
+import cores
+import settings
+import system
+import server/config
+import server/db { Db }
+import server/http
+import ./access { Role }
+import ./database
+import ./files
+
+fn add_routes(edit router: http.Router<Text>) {
+  files.add_routes(edit router)
+  router.health("/healthz", () => true)
+}
+
+// HOSTS lists the names that the server answers to, and DATABASE_URL names the database.
+fn main() {
+  system.private_file_modes()
+  host = settings.host("HOST") else "127.0.0.1"
+  port = settings.port("PORT") else 8080
+  preparers = config.tokens_from_env("PREPARER_TOKENS")
+  http_config = http.Config { max_body: 65_536, staff_role: Int(Role.preparer) }
+
+  // Check the settings first, since a migration can't be undone.
+  http_config.validate(host)
+
+  // Transactions behave as if they ran one at a time, across all copies of the server. So whatever
+  // is added during a separation is either sorted with the rest or refused.
+  var opened = db.open_from_settings(db.all_serializable())
+  opened.migrate<database.Migrations>()
+
+  cores.each(config.core_count(port), _ => {
+    with Db = opened {
+      http.serve(
+        host,
+        port,
+        http_config,
+        request => access.sign_in(request, preparers),
+        http.json_errors,
+        add_routes,
+      )
+    }
+  })
+}
