@@ -1,0 +1,49 @@
+// Which of a couple something belongs to.
+import json { Json }
+import sql { Row }
+
+// A client's place in the joint file. They keep it in their own file.
+pub type Side = first | second
+pub Side is Json
+pub Side is Row
+
+pub type Owners = nobody | first | second | both
+pub Owners is Json
+pub Owners is Row
+
+pub table includes(owners: Owners, side: Side) -> Bool {
+  :both   | _       => true
+  :first  | :first  => true
+  :second | :second => true
+  _       | _       => false
+}
+
+pub type Percent = Decimal(2) where 0 <= it <= 100
+
+// Who owns a property. `others` is the part that belongs to neither client.
+pub data Shares { first: Percent = 0, second: Percent = 0, others: Percent = 0 }
+pub Shares is Json
+
+pub fn Shares.of(self, side: Side) -> Percent {
+  match side {
+    :first => @first
+    :second => @second
+  }
+}
+
+// Returns the clients who have a share, or none if these can't be the shares of a client's
+// property.
+pub fn Shares.owners(self) -> Owners? {
+  claim (result is not none) == (@first + @second + @others == 100 and @others < 100)
+  claim if result is some(owners) {
+    (owners is :first | :both) == (@first > 0) and (owners is :second | :both) == (@second > 0)
+  }
+
+  if @first + @second + @others != 100 { return none }
+  match (@first > 0, @second > 0) {
+    (true, true) => :both
+    (true, false) => :first
+    (false, true) => :second
+    (false, false) => none
+  }
+}
