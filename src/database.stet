@@ -20,5 +20,21 @@ pub Migrations is db.Schema {
           created_at timestamptz not null default now())
         """,
     ),
+    db.step(
+      "create_client",
+      """
+        create table client (
+          id uuid primary key default gen_random_uuid(),
+          file_id uuid not null references file,
+          side text not null check (side in ('first', 'second')),
+          name text not null,
+          email text,
+          phone text,
+          address text,
+          token_hash bytea unique,
+          sign_in_id uuid not null unique default gen_random_uuid(),
+          unique (file_id, side))
+        """,
+    ),
   ]
 }

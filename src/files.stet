@@ -6,16 +6,28 @@ import server/http { Created }
 import server/row
 import server/verbs { Verbs }
 import ./access { Preparer }
+import ./clients { Details }
+import ./ownership { Side }
 
 pub fn add_routes(edit router: http.Router<Text>) { router.change("POST /files", open_joint_file) }
 
-data Opened is Json { id: Uuid }
+data Couple is Json { first: Details, second: Details }
+data Opened is Json { id: Uuid, first_client_id: Uuid, second_client_id: Uuid }
 
-fn open_joint_file(preparer: Preparer, edit tx: Tx) -> Created<Opened> {
+fn open_joint_file(preparer: Preparer, edit tx: Tx, couple: Couple) -> Created<Opened> {
   id = row.required(
     tx.execute_one<Uuid>(
       "insert into {access.all_files(preparer)} (created_at) values (now()) returning id"
     )
   )
-  Created(Opened { id })
+  first_client_id = add_client(edit tx, preparer, id, :first, couple.first)
+  second_client_id = add_client(edit tx, preparer, id, :second, couple.second)
+  Created(Opened { id, first_client_id, second_client_id })
+}
+
+fn add_client(edit tx: Tx, preparer: Preparer, file_id: Uuid, side: Side, new: Details) -> Uuid {
+  row.required(tx.execute_one<Uuid>("""
+    insert into {access.all_clients(preparer)} (file_id, side, name, email, phone, address)
+    values ({file_id}, {side}, {new.name}, {new.email}, {new.phone}, {new.address}) returning id
+    """))
 }

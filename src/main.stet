@@ -7,11 +7,13 @@ import server/config
 import server/db { Db }
 import server/http
 import ./access { Role }
+import ./clients
 import ./database
 import ./files
 
 fn add_routes(edit router: http.Router<Text>) {
   files.add_routes(edit router)
+  clients.add_routes(edit router)
   router.health("/healthz", () => true)
 }
 

@@ -1,0 +1,70 @@
+// The routes for a client's contact details and their token.
+import error
+import json { Json }
+import sql { Row }
+import uuid { Uuid }
+import server/auth
+import server/db { Tx }
+import server/http
+import server/verbs { Verbs }
+import ./access { Client, Clients, Preparer }
+import ./ownership { Side }
+
+pub fn add_routes(edit router: http.Router<Text>) {
+  router.query("GET /me", show_me)
+  router.change("PUT /me/details", change_my_details)
+  router.query("GET /clients/:id", show_client)
+  router.change("PUT /clients/:id/details", change_details)
+
+  // A token is never stored, so a retry can't be sent the same one. It gets a new one.
+  router.change("POST /clients/:id/token", replace_token, key: :ignored)
+}
+
+type Name = Text where not it.is_blank() and it.char_count() <= 200
+type Contact = Text where it.char_count() <= 500
+
+pub data Details {
+  name: Name,
+  email: Contact? = none,
+  phone: Contact? = none,
+  address: Contact? = none,
+}
+
+pub Details is Json
+pub Details is Row
+
+data Profile is Json, Row { id: Uuid, file_id: Uuid, side: Side, details: Details }
+
+fn show_me(me: Client, edit tx: Tx) -> Profile {
+  error.found(tx.find<Profile>(me.own_row(), me.id))
+}
+
+fn show_client(preparer: Preparer, edit tx: Tx, id: Uuid) -> Profile {
+  error.found(tx.find<Profile>(access.all_clients(preparer), id))
+}
+
+fn change_my_details(me: Client, edit tx: Tx, details: Details) {
+  save_details(edit tx, me.own_row(), me.id, details)
+}
+
+fn change_details(preparer: Preparer, edit tx: Tx, id: Uuid, details: Details) {
+  save_details(edit tx, access.all_clients(preparer), id, details)
+}
+
+fn save_details(edit tx: Tx, clients: sql.Writable<Clients, sql.Everyone>, id: Uuid, new: Details) {
+  tx.must_change("""
+    update {clients}
+    set name = {new.name}, email = {new.email}, phone = {new.phone}, address = {new.address}
+    where id = {id}
+    """)
+}
+
+// The client's last token stops working.
+fn replace_token(preparer: Preparer, edit tx: Tx, id: Uuid) -> http.Response {
+  token = auth.new_token()
+  tx.must_change("""
+    update {access.all_clients(preparer)}
+    set token_hash = {token.hash}, sign_in_id = gen_random_uuid() where id = {id}
+    """)
+  http.json_with_token(201, "token", token)
+}

@@ -1,0 +1,41 @@
+// What the scenes share. They run the real server beside an empty database, on a simulated network
+// and clock.
+import server/db { Schema }
+import server/scenarios { TestClient, as_user }
+import server/test_db
+import ./database
+import ./main
+
+const preparer_token: Str = "the-token-of-the-preparer"
+
+pub fn with_server(scene: fn()) {
+  test_db.run(
+    main.main,
+    database.Migrations.steps,
+    settings: ["PREPARER_TOKENS=pat:{preparer_token}"],
+    scene,
+  )
+}
+
+pub fn with_token(name: Str, token: Str) -> TestClient {
+  as_user(name).with_header("authorization", "Bearer {token}")
+}
+
+pub fn preparer() -> TestClient { with_token("pat", preparer_token) }
+
+// A client who is signed in. `file` is the path of the file that they were in then.
+pub data Person { id: Text, file: Text, browser: TestClient }
+
+pub fn signed_in(name: Str, id: Str) -> Person {
+  browser = with_token(name, preparer().post("/clients/{id}/token", "").text_at("token"))
+  Person { id, file: "/files/{browser.get("/me").text_at("file_id")}", browser }
+}
+
+// Opens a joint file. Ann is its first client, and Bo its second.
+pub fn couple() -> (Person, Person) {
+  opened = preparer().post("/files", `{"first":{"name":"Ann"},"second":{"name":"Bo"}}`)
+  (
+    signed_in("ann", opened.text_at("first_client_id")),
+    signed_in("bo", opened.text_at("second_client_id")),
+  )
+}
