@@ -52,6 +52,36 @@ pub Client is verbs.Caller<Text> {
   fn admit(take by: SignedIn<Text>, _given: (), edit tx: Tx) -> Client { client_of(edit tx, by) }
 }
 
+// Someone who may use the file in the path: a preparer, or a client who is in that file now.
+pub check InFile { pub readonly id: Uuid }
+
+data FilePath { file: Uuid }
+
+fn load_file(edit tx: Tx, id: Uuid) -> InFile {
+  InFile { id: error.found(tx.one<Uuid>("select id from {Files.rows()} where id = {id}")) }
+}
+
+pub InFile is verbs.Caller<Text> {
+  checks = ["in file"]
+  fn admit(take by: MaybeStaff<Text>, given: FilePath, edit tx: Tx) -> InFile {
+    // Another client's file gets 404, as if it didn't exist.
+    if by.staff is none and client_of(edit tx, by.caller).file_id != given.file {
+      fail error.not_found()
+    }
+
+    load_file(edit tx, given.file)
+  }
+}
+
+pub check PreparerInFile { pub readonly staff: Preparer, pub readonly file: InFile }
+
+pub PreparerInFile is verbs.Caller<Text> {
+  checks = ["preparer"]
+  fn admit(take by: Preparer, given: FilePath, edit tx: Tx) -> PreparerInFile {
+    PreparerInFile { staff: by, file: load_file(edit tx, given.file) }
+  }
+}
+
 // ## Tables
 
 pub type Files {}
@@ -64,10 +94,37 @@ Clients is tables.Shared {
   fixed = ["side"]
 }
 
+pub type Items {}
+
+Items is tables.Shared {
+  name = "item"
+  fixed = ["file_id", "kind", "title"]
+}
+
+pub type Filings {}
+
+Filings is tables.Shared {
+  name = "filing"
+  fixed = ["file_id", "item_id"]
+}
+
 pub fn all_files(_: Preparer) -> sql.Writable<Files, sql.Everyone> { Files.rows() }
 
 pub fn all_clients(_: Preparer) -> sql.Writable<Clients, sql.Everyone> { Clients.rows() }
 
 pub fn Client.own_row(self) -> sql.Writable<Clients, sql.Everyone> {
   Clients.rows().restrict_to("id = {@id}")
+}
+
+pub fn InFile.filings(self) -> sql.Writable<Filings, sql.Everyone> {
+  Filings.rows().restrict_to("file_id = {@id}")
+}
+
+// All that the file has, wherever it was added.
+pub fn InFile.items(self) -> sql.Rows<Items> {
+  Items.rows().where("id in (select filing.item_id from {@filings()})").read_only()
+}
+
+pub fn InFile.items_added(self) -> sql.Writable<Items, sql.Everyone> {
+  Items.rows().restrict_to("file_id = {@id}")
 }

@@ -36,5 +36,32 @@ pub Migrations is db.Schema {
           unique (file_id, side))
         """,
     ),
+    // An item is stored once, under the file that it was added to. A filing says that a file has
+    // it.
+    db.step(
+      "create_item",
+      """
+        create table item (
+          id uuid primary key default gen_random_uuid(),
+          file_id uuid not null references file,
+          kind text not null check (
+            kind in ('income', 'property', 'dependent', 'document', 'joint_return', 'request')),
+          title text not null,
+          owners text not null check (owners in ('nobody', 'first', 'second', 'both')),
+          first_share numeric(5, 2) not null check (first_share >= 0),
+          second_share numeric(5, 2) not null check (second_share >= 0),
+          others_share numeric(5, 2) not null check (others_share >= 0),
+          created_at timestamptz not null default now(),
+          constraint shares_total check (
+            first_share + second_share + others_share
+              = case kind when 'property' then 100 else 0 end));
+        create index item_by_file on item (file_id);
+        create table filing (
+          file_id uuid not null references file,
+          item_id uuid not null references item,
+          primary key (file_id, item_id));
+        create index filing_by_item on filing (item_id)
+        """,
+    ),
   ]
 }

@@ -10,10 +10,12 @@ import ./access { Role }
 import ./clients
 import ./database
 import ./files
+import ./items
 
 fn add_routes(edit router: http.Router<Text>) {
   files.add_routes(edit router)
   clients.add_routes(edit router)
+  items.add_routes(edit router)
   router.health("/healthz", () => true)
 }
 

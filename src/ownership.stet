@@ -24,6 +24,12 @@ pub type Percent = Decimal(2) where 0 <= it <= 100
 pub data Shares { first: Percent = 0, second: Percent = 0, others: Percent = 0 }
 pub Shares is Json
 
+pub Shares is Row {
+  first as "first_share"
+  second as "second_share"
+  others as "others_share"
+}
+
 pub fn Shares.of(self, side: Side) -> Percent {
   match side {
     :first => @first

@@ -1,5 +1,6 @@
 // What the scenes share. They run the real server beside an empty database, on a simulated network
 // and clock.
+import json
 import server/db { Schema }
 import server/scenarios { TestClient, as_user }
 import server/test_db
@@ -39,3 +40,25 @@ pub fn couple() -> (Person, Person) {
     signed_in("bo", opened.text_at("second_client_id")),
   )
 }
+
+// The preparer adds an income source, a dependent or a request. This returns its id.
+pub fn add_named(file: Str, kind: Str, title: Str, owners: Str) -> Text {
+  body = json.object().put("kind", kind).put("title", title).put("owners", owners).finish()
+  preparer().post("{file}/items", body).text_at("id")
+}
+
+pub fn add_property(file: Str, title: Str, shares: Str) -> Text {
+  body = `{"kind":"property","title":` + json.quote(title) + `,"shares":` + shares + "}"
+  preparer().post("{file}/items", body).text_at("id")
+}
+
+// The titles in a list, in alphabetical order and with commas between them.
+pub fn titles_at(browser: TestClient, path: Str) -> Text {
+  reply = browser.get(path)
+  List
+    .filled_by(reply.int_at("items.size"), i => reply.text_at("items.{i}.title"))
+    .sorted()
+    .join(", ")
+}
+
+pub fn Person.titles(self) -> Text { titles_at(@browser, "{@file}/items") }

@@ -1,0 +1,107 @@
+// The routes that add a file's items and list them.
+import error
+import json { Json }
+import sql { Row }
+import uuid { Uuid }
+import server/db { Page, Tx }
+import server/http { Created }
+import server/owned
+import server/row
+import server/verbs { Verbs }
+import ./access { InFile, PreparerInFile }
+import ./ownership { Owners, Shares }
+import ./sorting { Kind }
+
+pub fn add_routes(edit router: http.Router<Text>) {
+  router.change("POST /files/:file/items", add_item)
+  router.query("GET /files/:file/items", list_items)
+}
+
+pub type Title = Text where not it.is_blank() and it.char_count() <= 200
+
+// Reads a list's `after` and `limit` from the query string.
+pub type Paging = owned.Wanted<200>
+
+// ## Adding
+
+const max_items_per_file = 10_000
+
+data Named { title: Title, owners: Owners = :nobody }
+data Property { title: Title, shares: Shares }
+type NewItem = income(Named) | dependent(Named) | request(Named) | property(Property)
+NewItem is Json { tag = :member("kind") }
+
+pub data Added is Json { id: Uuid }
+
+fn add_item(preparer: PreparerInFile, edit tx: Tx, new: NewItem) -> Created<Added> {
+  file = preparer.file
+  id = match new {
+    :income(named) => add(edit tx, file, :income, named.title, named.owners)
+    :dependent(named) => add(edit tx, file, :dependent, named.title, named.owners)
+    :request(named) => add(edit tx, file, :request, named.title, named.owners)
+    :property(Property { title, shares }) =>
+      add(edit tx, file, :property, title, owners_by(shares), shares)
+  }
+
+  Created(Added { id })
+}
+
+pub fn owners_by(shares: Shares) -> Owners {
+  shares.owners() else fail error.bad_request("shares must total 100, and a client must have one")
+}
+
+// Adds an item to the file, and returns its id. Only a property has shares.
+pub fn add(
+  edit tx: Tx,
+  file: InFile,
+  kind: Kind,
+  title: Str,
+  owners: Owners,
+  shares: Shares = Shares {},
+) -> Uuid {
+  count = row.required(tx.one<Int>("select count(*) from {file.items_added()}"))
+  if count >= max_items_per_file { fail error.conflict("this file has too many items") }
+
+  id = row.required(tx.execute_one<Uuid>("""
+    insert into {file.items_added()}
+      (file_id, kind, title, owners, first_share, second_share, others_share)
+    values ({file.id}, {kind}, {title}, {owners}, {shares.first}, {shares.second}, {shares.others})
+    returning id
+    """))
+  tx.execute("insert into {file.filings()} (file_id, item_id) values ({file.id}, {id})")
+  id
+}
+
+// ## Listing
+
+data Stored is Row {
+  id: Uuid,
+  kind: Kind,
+  title: Text,
+  created_at: Moment,
+  owners: Owners,
+  shares: Shares,
+}
+
+data Entry is Json {
+  id: Uuid,
+  kind: Kind,
+  title: Text,
+  created_at: Moment,
+  owners: Owners,
+  shares: Shares?,
+}
+
+fn Stored.entry(self) -> Entry {
+  shares: Shares? = if @kind == :property { @shares } else { none }
+  Entry { id: @id, kind: @kind, title: @title, created_at: @created_at, owners: @owners, shares }
+}
+
+data Filter is http.Query { kind: Kind? = none }
+
+fn list_items(file: InFile, edit tx: Tx, filter: Filter, paging: Paging) -> Page<Entry> {
+  var rows = file.items()
+  if filter.kind is some(kind) { rows = rows.where("kind = {kind}") }
+  page = tx.page<Stored>(rows, "created_at, id", paging.page())
+  Page { items: page.items.map(stored => stored.entry()), next: page.next }
+}
