@@ -108,6 +108,13 @@ Filings is tables.Shared {
   fixed = ["file_id", "item_id"]
 }
 
+pub type Contents {}
+
+Contents is tables.Shared {
+  name = "content"
+  fixed = ["item_id", "bytes"]
+}
+
 pub fn all_files(_: Preparer) -> sql.Writable<Files, sql.Everyone> { Files.rows() }
 
 pub fn all_clients(_: Preparer) -> sql.Writable<Clients, sql.Everyone> { Clients.rows() }
@@ -127,4 +134,12 @@ pub fn InFile.items(self) -> sql.Rows<Items> {
 
 pub fn InFile.items_added(self) -> sql.Writable<Items, sql.Everyone> {
   Items.rows().restrict_to("file_id = {@id}")
+}
+
+pub fn InFile.contents(self) -> sql.Rows<Contents> {
+  Contents.rows().where("item_id in (select filing.item_id from {@filings()})").read_only()
+}
+
+pub fn InFile.contents_added(self) -> sql.Writable<Contents, sql.Everyone> {
+  Contents.rows().restrict_to("item_id in (select item.id from {@items_added()})")
 }

@@ -63,5 +63,9 @@ pub Migrations is db.Schema {
         create index filing_by_item on filing (item_id)
         """,
     ),
+    db.step(
+      "create_content",
+      "create table content (item_id uuid primary key references item, bytes bytea not null)",
+    ),
   ]
 }

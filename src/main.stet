@@ -9,6 +9,7 @@ import server/http
 import ./access { Role }
 import ./clients
 import ./database
+import ./documents
 import ./files
 import ./items
 
@@ -16,6 +17,7 @@ fn add_routes(edit router: http.Router<Text>) {
   files.add_routes(edit router)
   clients.add_routes(edit router)
   items.add_routes(edit router)
+  documents.add_routes(edit router)
   router.health("/healthz", () => true)
 }
 

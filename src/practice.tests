@@ -2,7 +2,7 @@
 // and clock.
 import json
 import server/db { Schema }
-import server/scenarios { TestClient, as_user }
+import server/scenarios { Reply, TestClient, as_user }
 import server/test_db
 import ./database
 import ./main
@@ -62,3 +62,15 @@ pub fn titles_at(browser: TestClient, path: Str) -> Text {
 }
 
 pub fn Person.titles(self) -> Text { titles_at(@browser, "{@file}/items") }
+
+// `query` has any fields besides the title, as in "&owners=first".
+pub fn Person.try_upload(self, title: Str, query: Str = "") -> Reply {
+  path = "{@file}/documents?title={title.percent_encode()}{query}"
+  @browser.post(path, "the pages of {title}", :text)
+}
+
+pub fn Person.upload(self, title: Str, query: Str = "") -> Text {
+  @try_upload(title, query).text_at("id")
+}
+
+pub fn Person.download(self, id: Str) -> Reply { @browser.get("{@file}/documents/{id}") }

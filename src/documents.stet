@@ -1,0 +1,49 @@
+// The routes that upload and download documents.
+import error
+import uuid { Uuid }
+import server/db { Tx }
+import server/http { Created }
+import server/row
+import server/verbs { Verbs }
+import ./access { InFile }
+import ./items { Added, Title }
+import ./ownership { Owners }
+import ./sorting { Kind }
+
+const max_document_bytes = 20 << 20
+const max_bytes_per_file = 1 << 30
+
+pub fn add_routes(edit router: http.Router<Text>) {
+  router.with(http.Options { max_body: max_document_bytes, cpu: 2s }, group => {
+    group.change("POST /files/:file/documents", upload)
+    group.query("GET /files/:file/documents/:id", download)
+  })
+}
+
+data Label is http.Query { title: Title, owners: Owners = :nobody, is_joint_return: Bool = false }
+
+fn upload(file: InFile, edit tx: Tx, label: Label, body: http.Body) -> Created<Added> {
+  if body.bytes.is_empty() { fail error.bad_request("the document is empty") }
+
+  used = row.required(
+    tx.one<Int>("select coalesce(sum(octet_length(bytes)), 0) from {file.contents_added()}")
+  )
+  if used > max_bytes_per_file - body.bytes.size { fail error.conflict("this file is full") }
+
+  (kind, owners) = if label.is_joint_return {
+    (Kind.joint_return, Owners.both)
+  } else {
+    (Kind.document, label.owners)
+  }
+
+  id = items.add(edit tx, file, kind, label.title, owners)
+  tx.execute("insert into {file.contents_added()} (item_id, bytes) values ({id}, {body.bytes})")
+  Created(Added { id })
+}
+
+// It's always sent as a download, so that a browser can't run what one client left for another.
+fn download(file: InFile, edit tx: Tx, id: Uuid) -> http.Response {
+  title = error.found(tx.one<Text>("select title from {file.items()} where id = {id}"))
+  bytes = error.found(tx.one<List<u8>>("select bytes from {file.contents()} where item_id = {id}"))
+  http.user_file_download("application/octet-stream", title, bytes)
+}

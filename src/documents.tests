@@ -1,0 +1,47 @@
+import keys { FakeKeys }
+import server/scenarios
+import ./practice { add_named, couple, preparer, with_server }
+
+with scenarios
+with Keys, KeyChecks = FakeKeys.with_keys([("DATABASE_URL", "".bytes)])
+
+test "a document comes back byte for byte, as a download" {
+  with_server(() => {
+    (ann, bo) = couple()
+    bytes = List.filled_by(256, i => u8(i))
+    id = ann.browser.call_with_bytes("POST", "{ann.file}/documents?title=W-2.pdf", bytes)
+      .text_at("id")
+    expect bo.download(id).bytes() == bytes
+    expect bo.download(id).header("content-disposition").starts_with("attachment")
+    expect preparer().get("{ann.file}/documents/{id}").bytes() == bytes
+  })
+}
+
+test "a document can't be reached through another file" {
+  with_server(() => {
+    (ann, _) = couple()
+    (stranger, _) = couple()
+    id = ann.upload("W-2")
+    expect stranger.download(id).status() == 404
+    expect stranger.browser.get("{ann.file}/documents/{id}").status() == 404
+    expect stranger.browser.post("{ann.file}/documents?title=A", "a", :text).status() == 404
+  })
+}
+
+test "only a document can be downloaded, and it needs a title and some bytes" {
+  with_server(() => {
+    (ann, _) = couple()
+    expect ann.download(add_named(ann.file, "income", "Salary", "first")).status() == 404
+    expect ann.try_upload(" ").status() == 400
+    expect ann.browser.post("{ann.file}/documents?title=A", "", :text).status() == 400
+  })
+}
+
+test "a document with an odd title can still be opened" {
+  with_server(() => {
+    (ann, _) = couple()
+    for title in ["a\r\nset-cookie: b", `../"é"\`, "📄".repeat(200)] {
+      expect ann.download(ann.upload(title)).body == "the pages of {title}"
+    }
+  })
+}
