@@ -61,6 +61,8 @@ fn load_file(edit tx: Tx, id: Uuid) -> InFile {
   InFile { id: error.found(tx.one<Uuid>("select id from {Files.rows()} where id = {id}")) }
 }
 
+pub fn Client.file(self, edit tx: Tx) -> InFile { load_file(edit tx, @file_id) }
+
 pub InFile is verbs.Caller<Text> {
   checks = ["in file"]
   fn admit(take by: MaybeStaff<Text>, given: FilePath, edit tx: Tx) -> InFile {

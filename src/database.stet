@@ -67,5 +67,15 @@ pub Migrations is db.Schema {
       "create_content",
       "create table content (item_id uuid primary key references item, bytes bytea not null)",
     ),
+    db.step(
+      "close_requests",
+      """
+        alter table filing
+          add is_closed boolean not null default false,
+          add answer_id uuid check (answer_id is null or is_closed),
+          add foreign key (file_id, answer_id) references filing (file_id, item_id);
+        create index filing_by_answer on filing (answer_id) where answer_id is not null
+        """,
+    ),
   ]
 }

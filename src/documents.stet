@@ -8,6 +8,7 @@ import server/verbs { Verbs }
 import ./access { InFile }
 import ./items { Added, Title }
 import ./ownership { Owners }
+import ./requests
 import ./sorting { Kind }
 
 const max_document_bytes = 20 << 20
@@ -20,7 +21,12 @@ pub fn add_routes(edit router: http.Router<Text>) {
   })
 }
 
-data Label is http.Query { title: Title, owners: Owners = :nobody, is_joint_return: Bool = false }
+data Label is http.Query {
+  title: Title,
+  owners: Owners = :nobody,
+  is_joint_return: Bool = false,
+  answers: Uuid? = none,  // the request that asked for it
+}
 
 fn upload(file: InFile, edit tx: Tx, label: Label, body: http.Body) -> Created<Added> {
   if body.bytes.is_empty() { fail error.bad_request("the document is empty") }
@@ -38,6 +44,7 @@ fn upload(file: InFile, edit tx: Tx, label: Label, body: http.Body) -> Created<A
 
   id = items.add(edit tx, file, kind, label.title, owners)
   tx.execute("insert into {file.contents_added()} (item_id, bytes) values ({id}, {body.bytes})")
+  if label.answers is some(request_id) { requests.answer(edit tx, file, request_id, id) }
   Created(Added { id })
 }
 

@@ -74,15 +74,18 @@ pub fn add(
 
 // ## Listing
 
-data Stored is Row {
+data Filed is Row {
   id: Uuid,
   kind: Kind,
   title: Text,
   created_at: Moment,
   owners: Owners,
   shares: Shares,
+  is_closed: Bool,
+  answer_id: Uuid?,
 }
 
+// A field that's none is left out of the JSON.
 data Entry is Json {
   id: Uuid,
   kind: Kind,
@@ -90,18 +93,31 @@ data Entry is Json {
   created_at: Moment,
   owners: Owners,
   shares: Shares?,
+  is_closed: Bool?,
+  answer_id: Uuid?,
 }
 
-fn Stored.entry(self) -> Entry {
-  shares: Shares? = if @kind == :property { @shares } else { none }
-  Entry { id: @id, kind: @kind, title: @title, created_at: @created_at, owners: @owners, shares }
+fn Filed.entry(self) -> Entry {
+  Entry {
+    id: @id,
+    kind: @kind,
+    title: @title,
+    created_at: @created_at,
+    owners: @owners,
+    shares: if @kind == :property { @shares } else { none },
+    is_closed: if @kind == :request { @is_closed } else { none },
+    answer_id: @answer_id,
+  }
 }
 
 data Filter is http.Query { kind: Kind? = none }
 
 fn list_items(file: InFile, edit tx: Tx, filter: Filter, paging: Paging) -> Page<Entry> {
-  var rows = file.items()
+  var rows: sql.Rows<Filed> = """
+    select item.*, filing.is_closed, filing.answer_id
+    from {file.items()} join {file.filings()} on filing.item_id = item.id
+    """
   if filter.kind is some(kind) { rows = rows.where("kind = {kind}") }
-  page = tx.page<Stored>(rows, "created_at, id", paging.page())
-  Page { items: page.items.map(stored => stored.entry()), next: page.next }
+  page = tx.page<Filed>(rows, "created_at, id", paging.page())
+  Page { items: page.items.map(filed => filed.entry()), next: page.next }
 }

@@ -12,12 +12,14 @@ import ./database
 import ./documents
 import ./files
 import ./items
+import ./requests
 
 fn add_routes(edit router: http.Router<Text>) {
   files.add_routes(edit router)
   clients.add_routes(edit router)
   items.add_routes(edit router)
   documents.add_routes(edit router)
+  requests.add_routes(edit router)
   router.health("/healthz", () => true)
 }
 

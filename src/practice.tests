@@ -74,3 +74,5 @@ pub fn Person.upload(self, title: Str, query: Str = "") -> Text {
 }
 
 pub fn Person.download(self, id: Str) -> Reply { @browser.get("{@file}/documents/{id}") }
+
+pub fn Person.owed(self) -> Text { titles_at(@browser, "/me/owed") }

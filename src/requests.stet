@@ -1,0 +1,56 @@
+// Requests for missing papers. Each file that has a request keeps its own record of the answer.
+import error
+import json { Json }
+import sql { Row }
+import uuid { Uuid }
+import server/db { Page, Tx }
+import server/http
+import server/verbs { Verbs }
+import ./access { Client, InFile, PreparerInFile }
+import ./items { Paging }
+
+pub fn add_routes(edit router: http.Router<Text>) {
+  router.query("GET /me/owed", list_owed)
+  router.change("PUT /files/:file/requests/:id", open_or_close)
+}
+
+data Owed is Json, Row { id: Uuid, title: Text, created_at: Moment }
+
+fn list_owed(me: Client, edit tx: Tx, paging: Paging) -> Page<Owed> {
+  file = me.file(edit tx)
+  owed = file.items().where("""
+    kind = 'request' and id in (select filing.item_id from {file.filings()} where not filing.is_closed)
+    """)
+  tx.page<Owed>(owed, "created_at, id", paging.page())
+}
+
+// Fails with 404 unless the file has this request.
+fn is_closed(edit tx: Tx, file: InFile, id: Uuid) -> Bool {
+  error.found(tx.one<Bool>("""
+    select filing.is_closed from {file.filings()} join {file.items()} on item.id = filing.item_id
+    where item.id = {id} and item.kind = 'request'
+    """))
+}
+
+// Closes a request with a document that has just been uploaded.
+pub fn answer(edit tx: Tx, file: InFile, id: Uuid, document_id: Uuid) {
+  if is_closed(edit tx, file, id) {
+    fail error.conflict("that request is closed", code: "closed")
+  }
+
+  tx.must_change(
+    "update {file.filings()} set is_closed = true, answer_id = {document_id} where item_id = {id}"
+  )
+}
+
+data Wanted is Json { is_closed: Bool }
+
+// The preparer closes a request that's no longer needed, or reopens one that got the wrong paper.
+// That paper stays in the file.
+fn open_or_close(preparer: PreparerInFile, edit tx: Tx, id: Uuid, wanted: Wanted) {
+  file = preparer.file
+  if is_closed(edit tx, file, id) == wanted.is_closed { return }
+  tx.must_change("""
+    update {file.filings()} set is_closed = {wanted.is_closed}, answer_id = null where item_id = {id}
+    """)
+}

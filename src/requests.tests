@@ -1,0 +1,57 @@
+import keys { FakeKeys }
+import tasks
+import server/scenarios
+import ./practice { add_named, couple, preparer, with_server }
+
+with scenarios
+with Keys, KeyChecks = FakeKeys.with_keys([("DATABASE_URL", "".bytes)])
+
+test "an upload answers a request, until the preparer reopens it" {
+  with_server(() => {
+    (ann, bo) = couple()
+    id = add_named(ann.file, "request", "Mortgage statement", "both")
+    _ = add_named(ann.file, "income", "Salary", "first")
+    expect ann.owed() == "Mortgage statement" and bo.owed() == "Mortgage statement"
+
+    paper = ann.upload("Gas bill", "&answers={id}")
+    expect ann.owed() == "" and bo.owed() == ""
+    expect preparer().get("{ann.file}/items?kind=request").text_at("items.0.answer_id") == paper
+
+    reopen = `{"is_closed":false}`
+    expect ann.browser.put("{ann.file}/requests/{id}", reopen).status() == 403
+    expect preparer().put("{ann.file}/requests/{id}", reopen).status() == 204
+    expect ann.owed() == "Mortgage statement" and ann.download(paper).status() == 200
+
+    expect preparer().put("{ann.file}/requests/{id}", `{"is_closed":true}`).status() == 204
+    expect ann.owed() == ""
+  })
+}
+
+test "an upload isn't kept if what it answers isn't one of the file's requests" {
+  with_server(() => {
+    (ann, _) = couple()
+    (stranger, _) = couple()
+    ids = [
+      add_named(ann.file, "income", "Salary", "first"),
+      add_named(stranger.file, "request", "W-2", "first"),
+    ]
+    for id in ids {
+      expect ann.try_upload("W-2", "&answers={id}").status() == 404
+    }
+
+    expect ann.titles() == "Salary" and stranger.owed() == "W-2"
+  })
+}
+
+test "when both clients answer a request at once, one is told that it's closed" {
+  with_server(() => {
+    (ann, bo) = couple()
+    id = add_named(ann.file, "request", "Deed", "both")
+    people = [ann, bo]
+    statuses = simulate(only: [], () => {
+      tasks.map_index(2, i => people[i].try_upload("Scan", "&answers={id}").status())
+    })
+
+    expect statuses.sorted() == [201, 409] and people[0].titles() == "Deed, Scan"
+  })
+}
