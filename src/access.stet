@@ -9,6 +9,8 @@ import server/db { Tx }
 import server/http { MaybeStaff, SignedIn, Staff }
 import server/tables
 import server/verbs
+import ./ownership { Side }
+import ./stage { Stage }
 
 // ## Callers
 
@@ -53,12 +55,15 @@ pub Client is verbs.Caller<Text> {
 }
 
 // Someone who may use the file in the path: a preparer, or a client who is in that file now.
-pub check InFile { pub readonly id: Uuid }
+pub check InFile { pub readonly id: Uuid, pub readonly stage: Stage }
 
 data FilePath { file: Uuid }
+data FileRow is Row { id: Uuid, side: Side?, separated_at: Moment? }
 
 fn load_file(edit tx: Tx, id: Uuid) -> InFile {
-  InFile { id: error.found(tx.one<Uuid>("select id from {Files.rows()} where id = {id}")) }
+  file = error.found(tx.find<FileRow>(Files.rows(), id))
+  if file.side is some(side) { return InFile { id, stage: :own(side) } }
+  InFile { id, stage: if file.separated_at is none { :joint } else { :separated } }
 }
 
 pub fn Client.file(self, edit tx: Tx) -> InFile { load_file(edit tx, @file_id) }
@@ -87,7 +92,11 @@ pub PreparerInFile is verbs.Caller<Text> {
 // ## Tables
 
 pub type Files {}
-Files is tables.Shared { name = "file" }
+
+Files is tables.Shared {
+  name = "file"
+  fixed = ["joint_id", "side"]
+}
 
 pub type Clients {}
 
@@ -120,6 +129,8 @@ Contents is tables.Shared {
 pub fn all_files(_: Preparer) -> sql.Writable<Files, sql.Everyone> { Files.rows() }
 
 pub fn all_clients(_: Preparer) -> sql.Writable<Clients, sql.Everyone> { Clients.rows() }
+
+pub fn all_filings(_: Preparer) -> sql.Writable<Filings, sql.Everyone> { Filings.rows() }
 
 pub fn Client.own_row(self) -> sql.Writable<Clients, sql.Everyone> {
   Clients.rows().restrict_to("id = {@id}")

@@ -77,5 +77,20 @@ pub Migrations is db.Schema {
         create index filing_by_answer on filing (answer_id) where answer_id is not null
         """,
     ),
+    // A client's own file names the joint file that it came from, and which client it's for.
+    db.step(
+      "separate_files",
+      """
+        alter table file
+          add separated_at timestamptz,
+          add joint_id uuid references file,
+          add side text check (side in ('first', 'second')),
+          add check ((joint_id is null) = (side is null)),
+          add check (joint_id is null or separated_at is null),
+          add unique (joint_id, side);
+        alter table item
+          add question text check (question in ('disputed', 'no_named_owner', 'claimed_by_both'))
+        """,
+    ),
   ]
 }

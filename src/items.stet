@@ -9,8 +9,9 @@ import server/owned
 import server/row
 import server/verbs { Verbs }
 import ./access { InFile, PreparerInFile }
-import ./ownership { Owners, Shares }
+import ./ownership { Owners, Percent, Shares }
 import ./sorting { Kind }
+import ./stage { Stage }
 
 pub fn add_routes(edit router: http.Router<Text>) {
   router.change("POST /files/:file/items", add_item)
@@ -56,9 +57,10 @@ pub fn add(
   file: InFile,
   kind: Kind,
   title: Str,
-  owners: Owners,
+  named: Owners,
   shares: Shares = Shares {},
 ) -> Uuid {
+  owners = file.stage.owners_of_new_item(named)
   count = row.required(tx.one<Int>("select count(*) from {file.items_added()}"))
   if count >= max_items_per_file { fail error.conflict("this file has too many items") }
 
@@ -91,23 +93,39 @@ data Entry is Json {
   kind: Kind,
   title: Text,
   created_at: Moment,
-  owners: Owners,
-  shares: Shares?,
+  owners: Owners? = none,
+  shares: Shares? = none,
+  share: Percent? = none,
   is_closed: Bool?,
   answer_id: Uuid?,
 }
 
-fn Filed.entry(self) -> Entry {
-  Entry {
+// A client's own file shows their share of a property, and nothing of who else owns an item.
+fn Filed.entry(self, stage: Stage) -> Entry {
+  claim if stage is :own(side) {
+    result.owners is none
+      and result.shares is none
+      and (result.share is none or result.share == some(@shares.of(side)))
+  }
+
+  var entry = Entry {
     id: @id,
     kind: @kind,
     title: @title,
     created_at: @created_at,
-    owners: @owners,
-    shares: if @kind == :property { @shares } else { none },
     is_closed: if @kind == :request { @is_closed } else { none },
     answer_id: @answer_id,
   }
+
+  match stage {
+    :own(side) => if @kind == :property { entry.share = @shares.of(side) }
+    :joint | :separated => {
+      entry.owners = @owners
+      if @kind == :property { entry.shares = @shares }
+    }
+  }
+
+  entry
 }
 
 data Filter is http.Query { kind: Kind? = none }
@@ -119,5 +137,5 @@ fn list_items(file: InFile, edit tx: Tx, filter: Filter, paging: Paging) -> Page
     """
   if filter.kind is some(kind) { rows = rows.where("kind = {kind}") }
   page = tx.page<Filed>(rows, "created_at, id", paging.page())
-  Page { items: page.items.map(filed => filed.entry()), next: page.next }
+  Page { items: page.items.map(filed => filed.entry(file.stage)), next: page.next }
 }

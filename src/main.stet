@@ -13,6 +13,7 @@ import ./documents
 import ./files
 import ./items
 import ./requests
+import ./separation
 
 fn add_routes(edit router: http.Router<Text>) {
   files.add_routes(edit router)
@@ -20,6 +21,7 @@ fn add_routes(edit router: http.Router<Text>) {
   items.add_routes(edit router)
   documents.add_routes(edit router)
   requests.add_routes(edit router)
+  separation.add_routes(edit router)
   router.health("/healthz", () => true)
 }
 

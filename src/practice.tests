@@ -76,3 +76,11 @@ pub fn Person.upload(self, title: Str, query: Str = "") -> Text {
 pub fn Person.download(self, id: Str) -> Reply { @browser.get("{@file}/documents/{id}") }
 
 pub fn Person.owed(self) -> Text { titles_at(@browser, "/me/owed") }
+
+pub fn try_separate(file: Str) -> Reply { preparer().post("{file}/separation", "") }
+
+// Separates a couple, and signs each of them in again.
+pub fn separated(ann: Person, bo: Person) -> (Person, Person) {
+  expect try_separate(ann.file).status() == 201
+  (signed_in("ann", ann.id), signed_in("bo", bo.id))
+}

@@ -49,6 +49,7 @@ data Wanted is Json { is_closed: Bool }
 // That paper stays in the file.
 fn open_or_close(preparer: PreparerInFile, edit tx: Tx, id: Uuid, wanted: Wanted) {
   file = preparer.file
+  file.stage.check_in_use()
   if is_closed(edit tx, file, id) == wanted.is_closed { return }
   tx.must_change("""
     update {file.filings()} set is_closed = {wanted.is_closed}, answer_id = null where item_id = {id}

@@ -1,0 +1,84 @@
+// Turning a joint file into two. sorting.stet decides where each item goes, and this saves that.
+import error
+import json { Json }
+import sql { Row }
+import uuid { Uuid }
+import server/db { Tx }
+import server/http { Created }
+import server/row
+import server/verbs { Verbs }
+import ./access { Preparer, PreparerInFile }
+import ./ownership { Owners, Side, includes }
+import ./sorting { Kind, Question }
+
+pub fn add_routes(edit router: http.Router<Text>) {
+  router.with(http.Options { cpu: 2s }, group => {
+    group.change("POST /files/:file/separation", separate)
+  })
+}
+
+data Separated is Json { first_file_id: Uuid, second_file_id: Uuid, questions: Int }
+data Facts is Row { id: Uuid, kind: Kind, owners: Owners }
+
+// The joint file stays as the practice's record, with its closed requests. No client can reach it.
+fn separate(preparer: PreparerInFile, edit tx: Tx) -> Created<Separated> {
+  (staff, joint) = (preparer.staff, preparer.file)
+  if joint.stage != :joint {
+    fail error.conflict("this file is already separated", code: "separated")
+  }
+
+  tx.must_change("update {access.all_files(staff)} set separated_at = now() where id = {joint.id}")
+  first_file_id = move_to_own_file(edit tx, staff, joint.id, :first)
+  second_file_id = move_to_own_file(edit tx, staff, joint.id, :second)
+
+  open_items = tx.all<Facts>("""
+    select item.id, item.kind, item.owners
+    from {joint.items()} join {joint.filings()} on filing.item_id = item.id
+    where not filing.is_closed
+    """)
+  sort_items(edit tx, preparer, open_items)
+
+  questions = row.required(
+    tx.one<Int>("select count(*) from {joint.items_added()} where question is not null")
+  )
+  Created(Separated { first_file_id, second_file_id, questions })
+}
+
+// This also ends the client's token, since their former partner may know it.
+fn move_to_own_file(edit tx: Tx, staff: Preparer, joint_id: Uuid, side: Side) -> Uuid {
+  id = row.required(
+    tx.execute_one<Uuid>(
+      "insert into {access.all_files(staff)} (joint_id, side) values ({joint_id}, {side}) returning id"
+    )
+  )
+  tx.must_change("""
+    update {access.all_clients(staff)}
+    set file_id = {id}, token_hash = null, sign_in_id = gen_random_uuid()
+    where file_id = {joint_id} and side = {side}
+    """)
+  id
+}
+
+data NewFiling is Row { file_id: Uuid, item_id: Uuid }
+
+// Puts items of a separated joint file into the clients' own files, and records any questions.
+fn sort_items(edit tx: Tx, preparer: PreparerInFile, items: [Facts]) {
+  (staff, joint) = (preparer.staff, preparer.file)
+  placed = items.map(item => (item.id, sorting.place(item.kind, item.owners, false)))
+
+  for side in Side.all {
+    file_id = row.required(
+      tx.one<Uuid>(
+        "select id from {access.all_files(staff)} where joint_id = {joint.id} and side = {side}"
+      )
+    )
+    held = placed.filter(((_, placement)) => includes(placement.holders, side))
+    filings = held.map(((item_id, _)) => NewFiling { file_id, item_id })
+    _ = tx.insert_all(access.all_filings(staff), filings)
+  }
+
+  for question in Question.all {
+    ids = placed.filter(((_, placement)) => placement.question == question).map(((id, _)) => id)
+    tx.execute("update {joint.items_added()} set question = {question} where id = any({ids})")
+  }
+}

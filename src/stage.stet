@@ -1,0 +1,36 @@
+// How far along a file is, which decides what may be added to it.
+import error
+import ./ownership { Owners, Side }
+
+// A joint file is `separated` once each of its clients has a file of their `own`.
+pub type Stage = joint | separated | own(Side)
+
+pub fn Stage.check_in_use(self) {
+  claim fails == (self == :separated)
+
+  if self == :separated {
+    fail error.conflict("this file is separated, so use a client's own file", code: "separated")
+  }
+}
+
+// Returns the owners to store for a new item. All that's added to a client's own file is theirs.
+pub fn Stage.owners_of_new_item(self, named: Owners) -> Owners {
+  claim if self == :joint { succeeds and result == named }
+  claim if self == :separated { fails }
+  claim if self == :own(:first) {
+    if named is :nobody | :first { succeeds and result == :first } else { fails }
+  }
+
+  claim if self == :own(:second) {
+    if named is :nobody | :second { succeeds and result == :second } else { fails }
+  }
+
+  @check_in_use()
+  :own(side) = self else return named
+  alone: Owners = if side == :first { :first } else { :second }
+  if named != :nobody and named != alone {
+    fail error.bad_request("nothing in a client's own file can belong to the other client")
+  }
+
+  alone
+}
