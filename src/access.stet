@@ -55,18 +55,18 @@ pub Client is verbs.Caller<Text> {
 }
 
 // Someone who may use the file in the path: a preparer, or a client who is in that file now.
-pub check InFile { pub readonly id: Uuid, pub readonly stage: Stage }
+pub check InFile { pub readonly id: Uuid, pub readonly stage: Stage, staff: Preparer? }
 
 data FilePath { file: Uuid }
 data FileRow is Row { id: Uuid, side: Side?, separated_at: Moment? }
 
-fn load_file(edit tx: Tx, id: Uuid) -> InFile {
+fn load_file(edit tx: Tx, id: Uuid, staff: Preparer?) -> InFile {
   file = error.found(tx.find<FileRow>(Files.rows(), id))
-  if file.side is some(side) { return InFile { id, stage: :own(side) } }
-  InFile { id, stage: if file.separated_at is none { :joint } else { :separated } }
+  if file.side is some(side) { return InFile { id, stage: :own(side), staff } }
+  InFile { id, stage: if file.separated_at is none { :joint } else { :separated }, staff }
 }
 
-pub fn Client.file(self, edit tx: Tx) -> InFile { load_file(edit tx, @file_id) }
+pub fn Client.file(self, edit tx: Tx) -> InFile { load_file(edit tx, @file_id, none) }
 
 pub InFile is verbs.Caller<Text> {
   checks = ["in file"]
@@ -76,7 +76,7 @@ pub InFile is verbs.Caller<Text> {
       fail error.not_found()
     }
 
-    load_file(edit tx, given.file)
+    load_file(edit tx, given.file, by.staff)
   }
 }
 
@@ -85,8 +85,12 @@ pub check PreparerInFile { pub readonly staff: Preparer, pub readonly file: InFi
 pub PreparerInFile is verbs.Caller<Text> {
   checks = ["preparer"]
   fn admit(take by: Preparer, given: FilePath, edit tx: Tx) -> PreparerInFile {
-    PreparerInFile { staff: by, file: load_file(edit tx, given.file) }
+    PreparerInFile { staff: by, file: load_file(edit tx, given.file, by) }
   }
+}
+
+pub fn InFile.as_preparer(self) -> PreparerInFile {
+  PreparerInFile { staff: @staff else fail error.forbidden(), file: self }
 }
 
 // ## Tables
@@ -129,6 +133,8 @@ Contents is tables.Shared {
 pub fn all_files(_: Preparer) -> sql.Writable<Files, sql.Everyone> { Files.rows() }
 
 pub fn all_clients(_: Preparer) -> sql.Writable<Clients, sql.Everyone> { Clients.rows() }
+
+pub fn all_items(_: Preparer) -> sql.Rows<Items> { Items.rows().read_only() }
 
 pub fn all_filings(_: Preparer) -> sql.Writable<Filings, sql.Everyone> { Filings.rows() }
 

@@ -92,5 +92,12 @@ pub Migrations is db.Schema {
           add question text check (question in ('disputed', 'no_named_owner', 'claimed_by_both'))
         """,
     ),
+    db.step(
+      "dispute_items",
+      """
+        alter table item add is_disputed boolean not null default false;
+        create index item_with_question on item (created_at, id) where question is not null
+        """,
+    ),
   ]
 }

@@ -83,6 +83,7 @@ data Filed is Row {
   created_at: Moment,
   owners: Owners,
   shares: Shares,
+  is_disputed: Bool,
   is_closed: Bool,
   answer_id: Uuid?,
 }
@@ -96,15 +97,18 @@ data Entry is Json {
   owners: Owners? = none,
   shares: Shares? = none,
   share: Percent? = none,
+  is_disputed: Bool? = none,
   is_closed: Bool?,
   answer_id: Uuid?,
 }
 
-// A client's own file shows their share of a property, and nothing of who else owns an item.
+// A client's own file shows their share of a property, and nothing of who else owns or claims an
+// item.
 fn Filed.entry(self, stage: Stage) -> Entry {
   claim if stage is :own(side) {
     result.owners is none
       and result.shares is none
+      and result.is_disputed is none
       and (result.share is none or result.share == some(@shares.of(side)))
   }
 
@@ -121,6 +125,7 @@ fn Filed.entry(self, stage: Stage) -> Entry {
     :own(side) => if @kind == :property { entry.share = @shares.of(side) }
     :joint | :separated => {
       entry.owners = @owners
+      entry.is_disputed = @is_disputed
       if @kind == :property { entry.shares = @shares }
     }
   }

@@ -9,6 +9,7 @@ import server/http
 import ./access { Role }
 import ./clients
 import ./database
+import ./disputes
 import ./documents
 import ./files
 import ./items
@@ -22,6 +23,7 @@ fn add_routes(edit router: http.Router<Text>) {
   documents.add_routes(edit router)
   requests.add_routes(edit router)
   separation.add_routes(edit router)
+  disputes.add_routes(edit router)
   router.health("/healthz", () => true)
 }
 

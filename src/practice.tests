@@ -84,3 +84,13 @@ pub fn separated(ann: Person, bo: Person) -> (Person, Person) {
   expect try_separate(ann.file).status() == 201
   (signed_in("ann", ann.id), signed_in("bo", bo.id))
 }
+
+pub fn try_dispute(browser: TestClient, file: Str, id: Str) -> Int {
+  browser.post("{file}/items/{id}/dispute", "").status()
+}
+
+pub fn try_decide(file: Str, id: Str, decision: Str) -> Int {
+  preparer().put("{file}/items/{id}/decision", decision).status()
+}
+
+pub fn open_questions() -> Text { titles_at(preparer(), "/questions") }

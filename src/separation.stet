@@ -18,7 +18,10 @@ pub fn add_routes(edit router: http.Router<Text>) {
 }
 
 data Separated is Json { first_file_id: Uuid, second_file_id: Uuid, questions: Int }
-data Facts is Row { id: Uuid, kind: Kind, owners: Owners }
+
+// What decides where an item goes.
+pub data Facts { id: Uuid, kind: Kind, owners: Owners, is_disputed: Bool }
+pub Facts is Row
 
 // The joint file stays as the practice's record, with its closed requests. No client can reach it.
 fn separate(preparer: PreparerInFile, edit tx: Tx) -> Created<Separated> {
@@ -32,7 +35,7 @@ fn separate(preparer: PreparerInFile, edit tx: Tx) -> Created<Separated> {
   second_file_id = move_to_own_file(edit tx, staff, joint.id, :second)
 
   open_items = tx.all<Facts>("""
-    select item.id, item.kind, item.owners
+    select item.id, item.kind, item.owners, item.is_disputed
     from {joint.items()} join {joint.filings()} on filing.item_id = item.id
     where not filing.is_closed
     """)
@@ -61,10 +64,12 @@ fn move_to_own_file(edit tx: Tx, staff: Preparer, joint_id: Uuid, side: Side) ->
 
 data NewFiling is Row { file_id: Uuid, item_id: Uuid }
 
-// Puts items of a separated joint file into the clients' own files, and records any questions.
-fn sort_items(edit tx: Tx, preparer: PreparerInFile, items: [Facts]) {
+// Puts items of a separated joint file into the right clients' files, takes them out of the
+// other's, and records any questions. A request that a client has closed stays on their record, so
+// that they aren't asked for it again.
+pub fn sort_items(edit tx: Tx, preparer: PreparerInFile, items: [Facts]) {
   (staff, joint) = (preparer.staff, preparer.file)
-  placed = items.map(item => (item.id, sorting.place(item.kind, item.owners, false)))
+  placed = items.map(item => (item.id, sorting.place(item.kind, item.owners, item.is_disputed)))
 
   for side in Side.all {
     file_id = row.required(
@@ -74,7 +79,14 @@ fn sort_items(edit tx: Tx, preparer: PreparerInFile, items: [Facts]) {
     )
     held = placed.filter(((_, placement)) => includes(placement.holders, side))
     filings = held.map(((item_id, _)) => NewFiling { file_id, item_id })
-    _ = tx.insert_all(access.all_filings(staff), filings)
+    _ = tx.insert_all(access.all_filings(staff), filings, "(file_id, item_id) do nothing")
+
+    not_held =
+      placed.filter(((_, placement)) => not includes(placement.holders, side)).map(((id, _)) => id)
+    tx.execute("""
+      delete from {access.all_filings(staff)}
+      where file_id = {file_id} and item_id = any({not_held}) and not is_closed
+      """)
   }
 
   for question in Question.all {
