@@ -1,5 +1,6 @@
 // The tables, and the rules that the database keeps whichever route writes to it.
 import server/db
+import server/db_rules
 import server/idempotency_sql
 
 pub type Migrations {}
@@ -97,6 +98,69 @@ pub Migrations is db.Schema {
       """
         alter table item add is_disputed boolean not null default false;
         create index item_with_question on item (created_at, id) where question is not null
+        """,
+    ),
+
+    // These rules are checked before each commit. No route should be able to break one. They speak
+    // of the files that clients are in now, so they don't depend on how sorting.stet works.
+    db_rules.always(
+      "document_is_reachable",
+      "item",
+      """
+        kind not in ('document', 'joint_return')
+          or (select count(*) from filing join client on client.file_id = filing.file_id
+              where filing.item_id = item.id) >= case kind when 'joint_return' then 2 else 1 end
+        """,
+    ),
+    db_rules.on_delete("content_is_kept", "content", "false"),
+    db_rules.always(
+      "property_is_whole",
+      "item",
+      """
+        kind <> 'property'
+          or others_share + (
+            select coalesce(sum(case client.side when 'first' then item.first_share else item.second_share end), 0)
+            from filing join client on client.file_id = filing.file_id
+            where filing.item_id = item.id) = 100
+        """,
+    ),
+    db_rules.always(
+      "dependent_has_one_file",
+      "item",
+      """
+        kind <> 'dependent'
+          or (select count(*) from filing join file on file.id = filing.file_id
+              where filing.item_id = item.id and file.joint_id is not null)
+            <= case when is_disputed or owners in ('both', 'nobody') then 0 else 1 end
+        """,
+    ),
+
+    // Together, these keep what's added after a separation from the other client.
+    db_rules.on_insert(
+      "separated_file_gets_nothing_new",
+      "item",
+      """
+        exists (select 1 from file where file.id = new.file_id and file.separated_at is null)
+        """,
+    ),
+    db_rules.on_insert(
+      "only_joint_items_are_shared",
+      "filing",
+      """
+        exists (
+          select 1 from item, file
+          where item.id = new.item_id and file.id = new.file_id
+            and (item.file_id = file.id or item.file_id = file.joint_id))
+        """,
+    ),
+    db_rules.always(
+      "client_is_in_their_own_file",
+      "client",
+      """
+        exists (
+          select 1 from file
+          where file.id = client.file_id and file.separated_at is null
+            and (file.side is null or file.side = client.side))
         """,
     ),
   ]
