@@ -55,15 +55,25 @@ pub Client is verbs.Caller<Text> {
 }
 
 // Someone who may use the file in the path: a preparer, or a client who is in that file now.
-pub check InFile { pub readonly id: Uuid, pub readonly stage: Stage, staff: Preparer? }
+pub check InFile {
+  pub readonly id: Uuid,
+  pub readonly stage: Stage,
+  pub readonly joint_id: Uuid?,
+  staff: Preparer?,
+}
 
 data FilePath { file: Uuid }
-data FileRow is Row { id: Uuid, side: Side?, separated_at: Moment? }
+data FileRow is Row { id: Uuid, joint_id: Uuid?, side: Side?, separated_at: Moment? }
 
 fn load_file(edit tx: Tx, id: Uuid, staff: Preparer?) -> InFile {
   file = error.found(tx.find<FileRow>(Files.rows(), id))
-  if file.side is some(side) { return InFile { id, stage: :own(side), staff } }
-  InFile { id, stage: if file.separated_at is none { :joint } else { :separated }, staff }
+  stage: Stage = match (file.side, file.separated_at) {
+    (some(side), _) => :own(side)
+    (none, some(_)) => :separated
+    (none, none) => :joint
+  }
+
+  InFile { id, stage, joint_id: file.joint_id, staff }
 }
 
 pub fn Client.file(self, edit tx: Tx) -> InFile { load_file(edit tx, @file_id, none) }
@@ -140,6 +150,12 @@ pub fn all_filings(_: Preparer) -> sql.Writable<Filings, sql.Everyone> { Filings
 
 pub fn Client.own_row(self) -> sql.Writable<Clients, sql.Everyone> {
   Clients.rows().restrict_to("id = {@id}")
+}
+
+// Those who are in the file, or who were until it was separated. A client's own file has only them.
+pub fn InFile.clients(self) -> sql.Rows<Clients> {
+  files = Files.rows().where("id = {@id} or joint_id = {@id}")
+  Clients.rows().where("file_id in (select file.id from {files})").read_only()
 }
 
 pub fn InFile.filings(self) -> sql.Writable<Filings, sql.Everyone> {

@@ -4,15 +4,17 @@ import json { Json }
 import sql { Row }
 import uuid { Uuid }
 import server/auth
-import server/db { Tx }
+import server/db { Page, Tx }
 import server/http
 import server/verbs { Verbs }
 import ./access { Client, Clients, Preparer }
+import ./items { Paging }
 import ./ownership { Side }
 
 pub fn add_routes(edit router: http.Router<Text>) {
   router.query("GET /me", show_me)
   router.change("PUT /me/details", change_my_details)
+  router.query("GET /clients", list_clients)
   router.query("GET /clients/:id", show_client)
   router.change("PUT /clients/:id/details", change_details)
 
@@ -34,9 +36,22 @@ pub Details is Json
 pub Details is Row
 
 data Profile is Json, Row { id: Uuid, file_id: Uuid, side: Side, details: Details }
+data Listed is Json, Row { id: Uuid, file_id: Uuid, side: Side, name: Text }
 
 fn show_me(me: Client, edit tx: Tx) -> Profile {
   error.found(tx.find<Profile>(me.own_row(), me.id))
+}
+
+data Search is http.Query { name: Name? = none }
+
+// This is how a preparer finds a file.
+fn list_clients(preparer: Preparer, edit tx: Tx, search: Search, paging: Paging) -> Page<Listed> {
+  var rows = access.all_clients(preparer)
+  if search.name is some(part) {
+    rows = rows.where("name ilike '%' || {db.escape_like(part)} || '%'")
+  }
+
+  tx.page<Listed>(rows, "name, id", paging.page())
 }
 
 fn show_client(preparer: Preparer, edit tx: Tx, id: Uuid) -> Profile {

@@ -1,15 +1,19 @@
 // The routes for client files.
 import json { Json }
+import sql { Row }
 import uuid { Uuid }
 import server/db { Tx }
 import server/http { Created }
 import server/row
 import server/verbs { Verbs }
-import ./access { Preparer }
+import ./access { InFile, Preparer }
 import ./clients { Details }
 import ./ownership { Side }
 
-pub fn add_routes(edit router: http.Router<Text>) { router.change("POST /files", open_joint_file) }
+pub fn add_routes(edit router: http.Router<Text>) {
+  router.change("POST /files", open_joint_file)
+  router.query("GET /files/:file", show_file)
+}
 
 data Couple is Json { first: Details, second: Details }
 data Opened is Json { id: Uuid, first_client_id: Uuid, second_client_id: Uuid }
@@ -30,4 +34,18 @@ fn add_client(edit tx: Tx, preparer: Preparer, file_id: Uuid, side: Side, new: D
     insert into {access.all_clients(preparer)} (file_id, side, name, email, phone, address)
     values ({file_id}, {side}, {new.name}, {new.email}, {new.phone}, {new.address}) returning id
     """))
+}
+
+data Member is Json, Row { id: Uuid, side: Side, name: Text, file_id: Uuid }
+data Overview is Json { id: Uuid, stage: Text, joint_id: Uuid?, clients: List<Member> }
+
+fn show_file(file: InFile, edit tx: Tx) -> Overview {
+  stage = match file.stage {
+    :joint => "joint"
+    :separated => "separated"
+    :own(_) => "own"
+  }
+
+  clients = tx.all<Member>("select * from {file.clients()} order by side")
+  Overview { id: file.id, stage, joint_id: file.joint_id, clients }
 }

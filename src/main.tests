@@ -1,6 +1,6 @@
 import keys { FakeKeys }
 import server/scenarios { anonymous }
-import ./practice { couple, preparer, signed_in, with_server, with_token }
+import ./practice { couple, preparer, separated, signed_in, with_server, with_token }
 
 with scenarios
 
@@ -42,5 +42,25 @@ test "contact details are for their client and the preparer" {
 
     expect preparer().put("/clients/{ann.id}/details", `{"name":"Ann"}`).status() == 204
     expect ann.browser.get("/me").json_at("details") == `{"name":"Ann"}`
+  })
+}
+
+test "a preparer finds a client by name, and goes from their file to the joint one and back" {
+  with_server(() => {
+    (wife, husband) = couple()
+    expect wife.browser.get(wife.file).text_at("clients.1.name") == "Bo"
+    expect wife.browser.get("/clients").status() == 403
+
+    (ann, bo) = separated(wife, husband)
+    found = preparer().get("/clients?name=an")
+    expect found.int_at("items.size") == 1
+      and "/files/{found.text_at("items.0.file_id")}" == ann.file
+    expect preparer().get("/clients?name=%25").int_at("items.size") == 0
+
+    own = ann.browser.get(ann.file)
+    expect own.text_at("stage") == "own" and own.int_at("clients.size") == 1
+    joint = preparer().get("/files/{own.text_at("joint_id")}")
+    expect joint.text_at("stage") == "separated"
+    expect "/files/{joint.text_at("clients.1.file_id")}" == bo.file
   })
 }
