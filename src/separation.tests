@@ -1,7 +1,10 @@
 import keys { FakeKeys }
-import server/scenarios
+import tasks
+import server/scenarios { wait }
+import server/test_db
 import ./practice {
-  add_named, add_property, couple, preparer, separated, titles_at, try_separate, with_server,
+  add_named, add_property, couple, preparer, separated, signed_in, titles_at, try_decide,
+  try_separate, with_server,
 }
 
 with scenarios
@@ -56,7 +59,7 @@ test "separating ends both tokens, and shuts the clients out of the joint file" 
     expect try_separate(wife.file).int_at("questions") == 0
     expect wife.browser.get("/me").status() == 401 and husband.browser.get("/me").status() == 401
 
-    bo = practice.signed_in("bo", husband.id)
+    bo = signed_in("bo", husband.id)
     expect bo.browser.get("{wife.file}/documents/{id}").status() == 404
     expect bo.browser.get("{wife.file}/items").status() == 404
     expect titles_at(preparer(), "{wife.file}/items") == "W-2"
@@ -84,5 +87,82 @@ test "a file is separated once, and then all that's new goes in one client's fil
     expect ann.titles() == "Deed, Flat, Lease, New job" and bo.titles() == ""
     expect bo.download(lease).status() == 404
     expect bo.browser.get("{ann.file}/documents/{lease}").status() == 404
+  })
+}
+
+test "of two separations at once, one succeeds" {
+  with_server(() => {
+    (ann, _) = couple()
+    _ = ann.upload("W-2", "&owners=first")
+    statuses = simulate(only: [], () => tasks.map_index(2, _ => try_separate(ann.file).status()))
+    expect statuses.sorted() == [201, 409]
+    expect signed_in("ann", ann.id).titles() == "W-2"
+  })
+}
+
+test "what arrives during a separation is either sorted with the rest or refused" {
+  with_server(() => {
+    (wife, husband) = couple()
+    request = `{"kind":"request","title":"Deed","owners":"second"}`
+    statuses = simulate(only: [], () => tasks.map_index(3, i => match i {
+      0 => try_separate(wife.file).status()
+      1 => wife.try_upload("W-2", "&owners=first").status()
+      else => preparer().post("{wife.file}/items", request).status()
+    }))
+
+    (ann, bo) = (signed_in("ann", wife.id), signed_in("bo", husband.id))
+    expect statuses[0] == 201
+    expect (statuses[1], ann.titles()) is (201, "W-2") | (401, "")
+    expect (statuses[2], bo.titles()) is (201, "Deed") | (409, "")
+  })
+}
+
+test "a slow request that began before the separation can't change anything after it" {
+  // The transaction finds that the token has ended. After a long wait, the library refuses first.
+  (delay, status) = each((200ms, 401), (10s, 503))
+  with_server(() => {
+    (wife, husband) = couple()
+    slow = wife.browser.with_slow_body(delay)
+    (late, _) = tasks.all(
+      () => slow.put("/me/details", `{"name":"Not Ann"}`),
+      () => {
+        wait(delay / 4)
+        try_separate(husband.file)
+      },
+    )
+    expect late.status() == status
+    expect signed_in("ann", wife.id).browser.get("/me").text_at("details.name") == "Ann"
+  })
+}
+
+test "opposite decisions at once leave a dependent with exactly one client" {
+  with_server(() => {
+    (wife, husband) = couple()
+    sam = add_named(wife.file, "dependent", "Sam", "both")
+    (ann, bo) = separated(wife, husband)
+    decisions = [`{"owners":"first"}`, `{"owners":"second"}`]
+    statuses =
+      simulate(only: [], () => tasks.map_index(2, i => try_decide(wife.file, sam, decisions[i])))
+    expect statuses == [204, 204]
+    expect (ann.titles(), bo.titles()) is ("Sam", "") | ("", "Sam")
+  })
+}
+
+test "whatever fails, a separation is whole or not at all, and a retry finishes it" {
+  set_time_limit(120s)
+  with_server(() => {
+    (wife, husband) = couple()
+    _ = wife.upload("W-2", "&owners=first")
+    _ = add_named(wife.file, "request", "Deed", "both")
+    pat = preparer().with_header("idempotency-key", "k")
+    reply = simulate(() => pat.post("{wife.file}/separation", ""))
+
+    counts = test_db.rows("select (select count(*) from file), count(*) from filing")[0]
+    is_whole = counts == ["3", "5"]
+    expect is_whole or (counts == ["1", "2"] and reply.end is not :status(201))
+
+    expect pat.post("{wife.file}/separation", "").status() == 201
+    expect signed_in("ann", wife.id).titles() == "Deed, W-2"
+    expect signed_in("bo", husband.id).titles() == "Deed"
   })
 }
