@@ -50,6 +50,7 @@ data Decision is Json { owners: Owners? = none, shares: Shares? = none }
 
 // Returns the owners that the decision names, if it leaves nothing to ask.
 fn Decision.owners_for(self, kind: Kind) -> Owners {
+  proved require kind != :joint_return
   claim if succeeds {
     result != :nobody and not (kind == :dependent and result == :both)
   }

@@ -18,6 +18,11 @@ pub table includes(owners: Owners, side: Side) -> Bool {
   _       | _       => false
 }
 
+claim every owners: Owners {
+  includes(owners, :first) == (owners is :first | :both)
+    and includes(owners, :second) == (owners is :second | :both)
+}
+
 pub type Percent = Decimal(2) where 0 <= it <= 100
 
 // Who owns a property. `others` is the part that belongs to neither client.
@@ -31,6 +36,8 @@ pub Shares is Row {
 }
 
 pub fn Shares.of(self, side: Side) -> Percent {
+  claim result == if side == :first { @first } else { @second }
+
   match side {
     :first => @first
     :second => @second
