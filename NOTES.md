@@ -5,6 +5,7 @@
 - **Who has a disputed document until the preparer decides?** It can't be with neither, so it stays with its named owners, or with both if it names none. Both could already read it in the joint file.
 - **What about a past joint return that turns up after the separation?** Sharing it would break rule 2, so the service doesn't. The preparer can upload it to each client's file as a document.
 - **How does a client sign in?** With a token that the preparer hands them. A couple may know each other's tokens, so separating ends both, and the preparer hands out new ones.
+- **May anything be deleted?** Nothing can be, given rule 1. So there's no way to take back a document that a preparer uploads to the wrong client's own file, or to unmark a joint return.
 
 ## Rules that must always hold
 1. No document is lost: at least one of us can always open it.
@@ -12,5 +13,17 @@
 3. A disputed dependent is in neither of our files until the preparer decides, and a dependent is never in both.
 4. Each property's shares total one hundred percent, and whoever has a share has the property in their file.
 5. We both keep our past joint returns.
-6. My list shows what I still owe, and nothing else. No open request is dropped: one of us owes it, or the preparer is asked who does.
+6. Once we've separated, my list shows what I still owe, and nothing else. No open request is dropped: one of us owes it, or the preparer is asked who does.
 7. Our file is separated once and completely, or not at all.
+
+## Other rules
+- Until they separate, both clients see all of the joint file's items, and owe all of its open requests. Neither is ever shown the other's email, phone or address.
+- While the preparer decides, a property keeps its recorded shares. An income source or a request is in neither file, like a dependent.
+- A request that both owe becomes one for each. An answer from one client doesn't close the other's, or show in their file.
+- Requests that were closed before the separation stay in the joint file, which only preparers can then read. They can't be disputed or decided.
+- After the separation only a preparer can raise a dispute. A preparer can decide about any of the joint file's items but a joint return, before or after it, and can decide again.
+- A client who has closed a request keeps it as closed, whatever is decided about it later.
+- A client's own file shows only their `share` of a property. It doesn't show an item's owners, or that it's disputed.
+- What's added to a client's own file is theirs, and its `owners` may be left out. The service doesn't notice if a preparer adds a dependent there who is also in the joint file.
+- Every preparer can reach every file. A client's token lasts until it's replaced or the couple separates.
+- A document has from 1 byte to 20 MiB, and a title or a name up to 200 characters. Up to 10,000 items and 1 GiB can be added to a file, not counting what it got from the joint file.

@@ -1,5 +1,5 @@
 #!/usr/bin/env python3
-"""Fills a file to each of its limits, and separates it. It takes a few minutes.
+"""Fills a file to each of its limits, and separates it. It takes about a minute and 2 GB of disk.
 
 It needs the built program in PROGRAM, a free port in PORT and an empty database in DATABASE_URL.
 """
