@@ -9,7 +9,8 @@ import server/db { Tx }
 import server/http { MaybeStaff, SignedIn, Staff }
 import server/tables
 import server/verbs
-import ./ownership { Side }
+import ./ownership { Owners, Shares, Side }
+import ./sorting { Kind }
 import ./stage { Stage }
 
 // ## Callers
@@ -162,9 +163,28 @@ pub fn InFile.filings(self) -> sql.Writable<Filings, sql.Everyone> {
   Filings.rows().restrict_to("file_id = {@id}")
 }
 
-// All that the file has, wherever it was added.
-pub fn InFile.items(self) -> sql.Rows<Items> {
-  Items.rows().where("id in (select filing.item_id from {@filings()})").read_only()
+// An item, with one file's record of whether it's been answered.
+pub data Filed {
+  id: Uuid,
+  kind: Kind,
+  title: Text,
+  created_at: Moment,
+  owners: Owners,
+  shares: Shares,
+  is_disputed: Bool,
+  is_closed: Bool,
+  answer_id: Uuid?,
+}
+
+pub Filed is Row
+
+// All that the file has, wherever it was added. Don't join this to the filings again. Until
+// Postgres has statistics on a new file, that can take time in the square of the file's size.
+pub fn InFile.items(self) -> sql.Rows<Filed> {
+  """
+    select item.*, filing.is_closed, filing.answer_id
+    from {@filings()} join {Items.rows()} on item.id = filing.item_id
+    """
 }
 
 pub fn InFile.items_added(self) -> sql.Writable<Items, sql.Everyone> {

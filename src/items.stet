@@ -1,14 +1,13 @@
 // The routes that add a file's items and list them.
 import error
 import json { Json }
-import sql { Row }
 import uuid { Uuid }
 import server/db { Page, Tx }
 import server/http { Created }
 import server/owned
 import server/row
 import server/verbs { Verbs }
-import ./access { InFile, PreparerInFile }
+import ./access { Filed, InFile, PreparerInFile }
 import ./ownership { Owners, Percent, Shares }
 import ./sorting { Kind }
 import ./stage { Stage }
@@ -76,18 +75,6 @@ pub fn add(
 
 // ## Listing
 
-data Filed is Row {
-  id: Uuid,
-  kind: Kind,
-  title: Text,
-  created_at: Moment,
-  owners: Owners,
-  shares: Shares,
-  is_disputed: Bool,
-  is_closed: Bool,
-  answer_id: Uuid?,
-}
-
 // A field that's none is left out of the JSON.
 data Entry is Json {
   id: Uuid,
@@ -104,29 +91,29 @@ data Entry is Json {
 
 // A client's own file shows their share of a property, and nothing of who else owns or claims an
 // item.
-fn Filed.entry(self, stage: Stage) -> Entry {
+fn entry_for(item: Filed, stage: Stage) -> Entry {
   claim if stage is :own(side) {
     result.owners is none
       and result.shares is none
       and result.is_disputed is none
-      and (result.share is none or result.share == some(@shares.of(side)))
+      and (result.share is none or result.share == some(item.shares.of(side)))
   }
 
   var entry = Entry {
-    id: @id,
-    kind: @kind,
-    title: @title,
-    created_at: @created_at,
-    is_closed: if @kind == :request { @is_closed } else { none },
-    answer_id: @answer_id,
+    id: item.id,
+    kind: item.kind,
+    title: item.title,
+    created_at: item.created_at,
+    is_closed: if item.kind == :request { item.is_closed } else { none },
+    answer_id: item.answer_id,
   }
 
   match stage {
-    :own(side) => if @kind == :property { entry.share = @shares.of(side) }
+    :own(side) => if item.kind == :property { entry.share = item.shares.of(side) }
     :joint | :separated => {
-      entry.owners = @owners
-      entry.is_disputed = @is_disputed
-      if @kind == :property { entry.shares = @shares }
+      entry.owners = item.owners
+      entry.is_disputed = item.is_disputed
+      if item.kind == :property { entry.shares = item.shares }
     }
   }
 
@@ -136,11 +123,8 @@ fn Filed.entry(self, stage: Stage) -> Entry {
 data Filter is http.Query { kind: Kind? = none }
 
 fn list_items(file: InFile, edit tx: Tx, filter: Filter, paging: Paging) -> Page<Entry> {
-  var rows: sql.Rows<Filed> = """
-    select item.*, filing.is_closed, filing.answer_id
-    from {file.items()} join {file.filings()} on filing.item_id = item.id
-    """
+  var rows = file.items()
   if filter.kind is some(kind) { rows = rows.where("kind = {kind}") }
   page = tx.page<Filed>(rows, "created_at, id", paging.page())
-  Page { items: page.items.map(filed => filed.entry(file.stage)), next: page.next }
+  Page { items: page.items.map(item => entry_for(item, file.stage)), next: page.next }
 }

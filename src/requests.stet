@@ -17,19 +17,15 @@ pub fn add_routes(edit router: http.Router<Text>) {
 data Owed is Json, Row { id: Uuid, title: Text, created_at: Moment }
 
 fn list_owed(me: Client, edit tx: Tx, paging: Paging) -> Page<Owed> {
-  file = me.file(edit tx)
-  owed = file.items().where("""
-    kind = 'request' and id in (select filing.item_id from {file.filings()} where not filing.is_closed)
-    """)
+  owed = me.file(edit tx).items().where("kind = 'request' and not is_closed")
   tx.page<Owed>(owed, "created_at, id", paging.page())
 }
 
 // Fails with 404 unless the file has this request.
 fn is_closed(edit tx: Tx, file: InFile, id: Uuid) -> Bool {
-  error.found(tx.one<Bool>("""
-    select filing.is_closed from {file.filings()} join {file.items()} on item.id = filing.item_id
-    where item.id = {id} and item.kind = 'request'
-    """))
+  error.found(
+    tx.one<Bool>("select is_closed from {file.items()} where id = {id} and kind = 'request'")
+  )
 }
 
 // Closes a request with a document that has just been uploaded.

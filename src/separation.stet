@@ -34,11 +34,8 @@ fn separate(preparer: PreparerInFile, edit tx: Tx) -> Created<Separated> {
   first_file_id = move_to_own_file(edit tx, staff, joint.id, :first)
   second_file_id = move_to_own_file(edit tx, staff, joint.id, :second)
 
-  open_items = tx.all<Facts>("""
-    select item.id, item.kind, item.owners, item.is_disputed
-    from {joint.items()} join {joint.filings()} on filing.item_id = item.id
-    where not filing.is_closed
-    """)
+  open_items =
+    tx.all<Facts>("select id, kind, owners, is_disputed from {joint.items()} where not is_closed")
   sort_items(edit tx, preparer, open_items)
 
   questions = row.required(
