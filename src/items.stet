@@ -8,7 +8,7 @@ import server/owned
 import server/row
 import server/verbs { Verbs }
 import ./access { Filed, InFile, PreparerInFile }
-import ./ownership { Owners, Percent, Shares }
+import ./ownership { Owners, Percent, Shares, Side }
 import ./sorting { Kind }
 import ./stage { Stage }
 
@@ -92,11 +92,20 @@ data Entry is Json {
 // A client's own file shows their share of a property, and nothing of who else owns or claims an
 // item.
 fn entry_for(item: Filed, stage: Stage) -> Entry {
+  spec is_property = item.kind == :property
+
+  claim result.id == item.id and result.kind == item.kind and result.title == item.title
+  claim result.is_closed == if item.kind == :request { some(item.is_closed) } else { none }
+  claim result.answer_id == item.answer_id
   claim if stage is :own(side) {
     result.owners is none
       and result.shares is none
       and result.is_disputed is none
-      and (result.share is none or result.share == some(item.shares.of(side)))
+      and result.share == if is_property { some(item.shares.of(side)) } else { none }
+  } else {
+    result.owners == some(item.owners)
+      and result.is_disputed == some(item.is_disputed)
+      and result.shares == if is_property { some(item.shares) } else { none }
   }
 
   var entry = Entry {
@@ -118,6 +127,23 @@ fn entry_for(item: Filed, stage: Stage) -> Entry {
   }
 
   entry
+}
+
+// Nothing in a client's entry, including any field that's added later, depends on the item's
+// owners, on a dispute or on anyone else's share.
+pub proof fn entry_tells_nothing_of_others(
+  item: Filed,
+  side: Side,
+  owners: Owners,
+  shares: Shares,
+  is_disputed: Bool,
+) {
+  require shares.of(side) == item.shares.of(side)
+
+  claim identical(
+    entry_for(Filed { ..item, owners, shares, is_disputed }, :own(side)),
+    entry_for(item, :own(side)),
+  )
 }
 
 data Filter is http.Query { kind: Kind? = none }
