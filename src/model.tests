@@ -4,8 +4,8 @@ import json { Json, RawJson }
 import keys { FakeKeys }
 import server/scenarios { TestClient }
 import ./practice {
-  Person, add_named, add_property, couple, separated, try_decide, try_dispute, preparer,
-  with_server,
+  Person, add_named, add_property, couple, signed_in, try_separate, try_decide, try_dispute,
+  preparer, with_server,
 }
 
 with scenarios
@@ -20,8 +20,10 @@ table Who | alone: Names {
 
 type Thing = income | property | dependent | document | joint_return | request
 
-// `is_new` means that it was added after the separation. `answers` has the id of each client's
-// paper.
+type File = joint | own(Who)
+
+// `is_new` means that it was added after the separation. `answers` has the id of the paper that
+// each file got for a request.
 data Item {
   id: Text,
   title: Text,
@@ -29,23 +31,36 @@ data Item {
   names: Names,
   is_new: Bool,
   is_disputed: Bool = false,
-  answers: Map<Who, Text> = Map(),
+  answers: Map<File, Text> = Map(),
 }
 
+fn Item.is_closed_in(self, file: File) -> Bool { @answers.has(file) }
+
 fn Item.is_in_doubt(self) -> Bool {
-  if @thing == :joint_return { return false }
+  if @thing == :joint_return or @is_closed_in(:joint) { return false }
   @is_disputed or @names == :nobody or (@thing == :dependent and @names == :both)
 }
 
-fn Item.is_with(self, who: Who) -> Bool {
+fn Item.is_in(self, file: File) -> Bool {
+  :own(who) = file else return not @is_new
   is_named = @names == who.alone or @names == :both
   match @thing {
     :joint_return => true
     :document => @names == :nobody or is_named
     :property => is_named
     :income | :dependent => is_named and not @is_in_doubt()
-    :request => @answers.has(who) or (is_named and not @is_in_doubt())
+    :request =>
+      @is_closed_in(file) or (is_named and not @is_in_doubt() and not @is_closed_in(:joint))
   }
+}
+
+// `joint` is the joint file's path.
+data Model { joint: Text, people: List<Person>, items: List<Item> = [], is_separated: Bool = false }
+
+fn Model.person(self, who: Who) -> Person { @people[Int(who)] }
+
+fn Model.file_of(self, who: Who) -> File {
+  if @is_separated { :own(who) } else { :joint }
 }
 
 // Ann's, Bo's and other people's percentages of a property. No two that are shown are the same.
@@ -61,9 +76,34 @@ fn shares_of(names: Names) -> Text {
   `{"first":` + first + `,"second":` + second + `,"others":` + others + "}"
 }
 
-fn add_item(edit model: List<Item>, by: Person, thing: Thing, names: Names, is_new: Bool) {
-  if thing == :property and names == :nobody { return }
-  title = "{thing.name} {model.size}"
+// ## Steps, each of which is taken on both the server and the model
+
+fn Model.open() -> Model {
+  (ann, bo) = couple()
+  Model { joint: ann.file, people: [ann, bo] }
+}
+
+fn Model.separate(edit self) {
+  expect try_separate(@joint).int_at("questions") == @items.count(item => item.is_in_doubt())
+  @people = Who.all.map(who => signed_in(who.name, @person(who).id))
+  @is_separated = true
+}
+
+// After the separation, an item is the client's alone, whatever `wanted` says.
+fn Model.add(edit self, who: Who, thing: Thing, wanted: Names) {
+  names = if @is_separated {
+    who.alone
+  } else if thing == :joint_return {
+    Names.both
+  } else {
+    wanted
+  }
+
+  if (thing == :property and names == :nobody) or (thing == :joint_return and @is_separated) {
+    return
+  }
+
+  (by, title) = (@person(who), "{thing.name} {@items.size}")
   id = match thing {
     :property => add_property(by.file, title, shares_of(names))
     :document => by.upload(title, "&owners={names.name}")
@@ -71,73 +111,78 @@ fn add_item(edit model: List<Item>, by: Person, thing: Thing, names: Names, is_n
     :income | :dependent | :request => add_named(by.file, thing.name, title, names.name)
   }
 
-  model.push(Item { id, title, thing, names, is_new })
+  @items.push(Item { id, title, thing, names, is_new: @is_separated })
 }
 
-// A number picks one of the items so far.
-type Step = add(Who, Thing) | dispute(u8) | decide(u8, Names) | answer(Who, u8)
+// The status for a dispute or a decision, if the item can't have one.
+fn Item.refusal(self) -> Int? {
+  if @is_new { return 404 }
+  if @thing == :joint_return or @is_closed_in(:joint) { 409 } else { none }
+}
 
-fn take_step(edit model: List<Item>, joint: Str, people: [Person], step: Step) {
-  match step {
-    :add(who, thing) => if thing != :joint_return {
-      add_item(edit model, people[Int(who)], thing, who.alone, true)
-    }
-    :dispute(pick) => {
-      edit item = model[Int(pick) % model.size]
-      status = try_dispute(preparer(), joint, item.id)
-      expect status
-        == if item.is_new { 404 } else if item.thing == :joint_return { 409 } else { 204 }
-      if status == 204 { item.is_disputed = true }
-    }
-    :decide(pick, names) => {
-      edit item = model[Int(pick) % model.size]
-      decision = if item.thing == :property {
-        `{"shares":` + shares_of(names) + "}"
-      } else {
-        `{"owners":"` + names.name + `"}`
-      }
+fn Model.dispute(edit self, at: Int) {
+  by = if @is_separated { preparer() } else { @person(:bo).browser }
+  status = try_dispute(by, @joint, @items[at].id)
+  expect status == (@items[at].refusal() else 204)
+  if status == 204 { @items[at].is_disputed = true }
+}
 
-      settles = names != :nobody and not (item.thing == :dependent and names == :both)
-      status = try_decide(joint, item.id, decision)
-      expect status
-        == if item.is_new {
-          404
-        } else if item.thing == :joint_return {
-          409
-        } else if settles {
-          204
-        } else {
-          400
-        }
+fn Model.decide(edit self, at: Int, names: Names) {
+  edit item = @items[at]
+  decision = if item.thing == :property {
+    `{"shares":` + shares_of(names) + "}"
+  } else {
+    `{"owners":"` + names.name + `"}`
+  }
 
-      if status == 204 {
-        item.names = names
-        item.is_disputed = false
-      }
-    }
-    :answer(who, pick) => {
-      requests = model.filter(item => item.thing == :request)
-      request = requests[Int(pick) % requests.size]
-      title = "answer {model.size}"
-      reply = people[Int(who)].try_upload(title, "&answers={request.id}")
-      expect reply.status()
-        == if request.answers.has(who) { 409 } else if request.is_with(who) { 201 } else { 404 }
-      if reply.status() != 201 { return }
-
-      for edit item in model {
-        if item.id == request.id { item.answers[who] = reply.text_at("id") }
-      }
-
-      model.push(Item {
-        id: reply.text_at("id"),
-        title,
-        thing: :document,
-        names: who.alone,
-        is_new: true,
-      })
-    }
+  settles = names != :nobody and not (item.thing == :dependent and names == :both)
+  status = try_decide(@joint, item.id, decision)
+  expect status == (item.refusal() else if settles { 204 } else { 400 })
+  if status == 204 {
+    item.names = names
+    item.is_disputed = false
   }
 }
+
+fn Model.answer(edit self, at: Int, who: Who) {
+  (item, file, title) = (@items[at], @file_of(who), "answer {@items.size}")
+  reply = @person(who).try_upload(title, "&answers={item.id}")
+  has_request = item.thing == :request and item.is_in(file)
+  expect reply.status()
+    == if item.is_closed_in(file) { 409 } else if has_request { 201 } else { 404 }
+  if reply.status() != 201 { return }
+
+  id = reply.text_at("id")
+  @items[at].answers[file] = id
+  names = if @is_separated { who.alone } else { Names.nobody }
+  @items.push(Item { id, title, thing: :document, names, is_new: @is_separated })
+}
+
+type Action = dispute | decide(Names) | answer(Who)
+
+fn Model.act(edit self, at: Int, action: Action) {
+  match action {
+    :dispute => @dispute(at)
+    :decide(names) => @decide(at, names)
+    :answer(who) => @answer(at, who)
+  }
+}
+
+// A number picks one of the items so far. The first is a request that both clients owe, and it has
+// a step of its own so that several actions often meet there.
+type Step = add(Who, Thing, Names) | on_any(u8, Action) | on_first(Action)
+
+fn Model.take_step(edit self, step: Step) {
+  match step {
+    :add(who, thing, names) => @add(who, thing, names)
+    :on_any(pick, action) => @act(Int(pick) % @items.size, action)
+    :on_first(action) => @act(0, action)
+  }
+
+  @compare()
+}
+
+// ## What everyone is shown
 
 // One item of a list, as the JSON of each of its fields but `created_at`.
 type Fields = Map<Text, Text>
@@ -148,11 +193,19 @@ fn quoted(fields: [(Str, Str)]) -> Fields {
 
 fn Item.as_owed(self) -> Fields { quoted([("id", @id), ("title", @title)]) }
 
-fn Item.as_entry(self, who: Who) -> Fields {
+fn Item.as_entry(self, file: File) -> Fields {
   var fields = quoted([("id", @id), ("title", @title), ("kind", @thing.name)])
-  if @thing == :property { fields["share"] = percentages(@names)[Int(who)] }
-  if @thing == :request { fields["is_closed"] = "{@answers.has(who)}" }
-  if @answers.get(who) is some(id) { fields["answer_id"] = json.quote(id) }
+  if @thing == :request { fields["is_closed"] = "{@is_closed_in(file)}" }
+  if @answers.get(file) is some(id) { fields["answer_id"] = json.quote(id) }
+  match file {
+    :own(who) => if @thing == :property { fields["share"] = percentages(@names)[Int(who)] }
+    :joint => {
+      fields["owners"] = json.quote(@names.name)
+      fields["is_disputed"] = "{@is_disputed}"
+      if @thing == :property { fields["shares"] = shares_of(@names) }
+    }
+  }
+
   fields
 }
 
@@ -192,47 +245,62 @@ fn expect_list(browser: TestClient, path: Str, expected: [Fields]) {
 
 fn by_title(items: [Fields]) -> List<Fields> { items.sorted_by(item => item.get("title") else "") }
 
-fn compare(model: [Item], joint: Str, people: [Person]) {
-  in_doubt = model.filter(item => item.is_in_doubt())
-  expect_list(preparer(), "/questions", in_doubt.map(item => item.as_question(joint)))
+fn Model.expect_items(self, browser: TestClient, path: Str, file: File) {
+  held = @items.filter(item => item.is_in(file))
+  expect_list(browser, "{path}/items", held.map(item => item.as_entry(file)))
+}
+
+fn Model.compare(self) {
+  asked = @items.filter(item => @is_separated and item.is_in_doubt())
+  expect_list(preparer(), "/questions", asked.map(item => item.as_question(@joint)))
+  @expect_items(preparer(), @joint, :joint)
   for who in Who.all {
-    person = people[Int(who)]
-    held = model.filter(item => item.is_with(who))
-    expect_list(person.browser, "{person.file}/items", held.map(item => item.as_entry(who)))
-    owed = held.filter(item => item.thing == :request and not item.answers.has(who))
+    (person, file) = (@person(who), @file_of(who))
+    @expect_items(person.browser, person.file, file)
+    owed = @items.filter(
+      item => item.thing == :request and item.is_in(file) and not item.is_closed_in(file)
+    )
     expect_list(person.browser, "/me/owed", owed.map(item => item.as_owed()))
   }
 }
 
-type Start = List<(Thing, Names, Bool)> where it.size <= 6
-type Steps = List<Step> where it.size <= 10
-
-// Each of `start` is an item of the joint file, and whether Bo disputes it.
-fn play(start: [(Thing, Names, Bool)], steps: [Step]) {
-  (wife, husband) = couple()
-  var model = List<Item>()
-  add_item(edit model, wife, :request, :both, false)
-  for (thing, names, is_disputed) in start {
-    at = model.size
-    add_item(edit model, wife, thing, names, false)
-    if is_disputed and model.size > at and thing != :joint_return {
-      expect try_dispute(husband.browser, wife.file, model[at].id) == 204
-      model[at].is_disputed = true
+fn Model.compare_documents(self) {
+  for item in @items.filter(item => item.thing is :document | :joint_return) {
+    expect Who.all.any(who => item.is_in(@file_of(who)))
+    for who in Who.all {
+      reply = @person(who).download(item.id)
+      if item.is_in(@file_of(who)) {
+        expect reply.status() == 200 and reply.body == "the pages of {item.title}"
+      } else {
+        expect reply.status() == 404
+      }
     }
   }
+}
 
-  (ann, bo) = separated(wife, husband)
-  people = [ann, bo]
-  compare(model, wife.file, people)
-  for step in steps {
-    take_step(edit model, wife.file, people, step)
-    compare(model, wife.file, people)
+// ## Tests
+
+type Start = List<(Thing, Names, Bool)> where it.size <= 6
+type EarlySteps = List<Step> where it.size <= 5
+type Steps = List<Step> where it.size <= 10
+
+// Each of `start` is an item of the joint file, and whether Bo disputes it. The couple separates
+// between `early` and `late`.
+fn play(start: [(Thing, Names, Bool)], early: [Step], late: [Step]) {
+  var model = Model.open()
+  model.add(:ann, :request, :both)
+  for (thing, names, is_disputed) in start {
+    at = model.items.size
+    model.add(:ann, thing, names)
+    if is_disputed and model.items.size > at { model.dispute(at) }
   }
 
-  for item in model.filter(item => item.thing is :document | :joint_return) {
-    opened = people.map(person => person.download(item.id).status() == 200)
-    expect opened == Who.all.map(who => item.is_with(who)) and opened.has(true)
-  }
+  model.compare()
+  for step in early { model.take_step(step) }
+  model.separate()
+  model.compare()
+  for step in late { model.take_step(step) }
+  model.compare_documents()
 }
 
 test "the server agrees with the model on every kind of item" {
@@ -241,10 +309,14 @@ test "the server agrees with the model on every kind of item" {
     for names in Names.all { start += [(thing, names, false), (thing, names, true)] }
   }
 
-  with_server(() => play(start, []))
+  with_server(() => play(start, [], []))
 }
 
-test "the server agrees with the model after any steps" (start: Start, steps: Steps) {
+test "the server agrees with the model after any steps" (
+  start: Start,
+  early: EarlySteps,
+  late: Steps,
+) {
   set_time_limit(120s)
-  with_server(() => play(start, steps))
+  with_server(() => play(start, early, late))
 }
