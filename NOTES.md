@@ -22,7 +22,7 @@
 - A request that both owe becomes one for each. An answer from one client doesn't close the other's, or show in their file.
 - Requests that were closed before the separation stay in the joint file, which only preparers can then read. They can't be disputed or decided.
 - After the separation only a preparer can raise a dispute. A preparer can decide about any of the joint file's items but a joint return, before or after it, and can decide again.
-- A client who has closed a request keeps it as closed, whatever is decided about it later.
+- A client who has closed a request keeps it as closed, whatever is decided about it later. The preparer can reopen it only while it names that client and isn't disputed, and otherwise gets 409 `not_owed`.
 - A client's own file shows only their `share` of a property. It doesn't show an item's owners, or that it's disputed.
 - What's added to a client's own file is theirs, and its `owners` may be left out. The service doesn't notice if a preparer adds a dependent there who is also in the joint file.
 - Every preparer can reach every file. A client's token lasts until it's replaced or the couple separates.

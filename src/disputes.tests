@@ -2,7 +2,7 @@ import keys { FakeKeys }
 import server/scenarios
 import ./practice {
   add_named, add_property, couple, open_questions, preparer, separated, titles_at, try_decide,
-  try_dispute, try_separate, with_server,
+  try_dispute, try_separate, try_set_closed, with_server,
 }
 
 with scenarios
@@ -98,6 +98,23 @@ test "a client isn't asked again for a paper that they've sent" {
     expect try_dispute(preparer(), joint, deed) == 204 and bo.owed() == ""
     expect try_decide(joint, deed, `{"owners":"both"}`) == 204
     expect ann.owed() == "" and bo.owed() == "Deed"
+  })
+}
+
+test "a request can't be reopened while it's disputed, or for a client who no longer owes it" {
+  with_server(() => {
+    (wife, husband) = couple()
+    joint = wife.file
+    deed = add_named(joint, "request", "Deed", "both")
+    (ann, bo) = separated(wife, husband)
+    expect try_set_closed(bo.file, deed, true) == 204
+
+    expect try_dispute(preparer(), joint, deed) == 204
+    expect try_set_closed(bo.file, deed, false) == 409 and bo.owed() == ""
+    expect try_decide(joint, deed, to_ann) == 204
+    expect try_set_closed(bo.file, deed, false) == 409 and bo.owed() == "" and ann.owed() == "Deed"
+    expect try_decide(joint, deed, to_bo) == 204
+    expect try_set_closed(bo.file, deed, false) == 204 and bo.owed() == "Deed" and ann.owed() == ""
   })
 }
 

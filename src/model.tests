@@ -4,8 +4,8 @@ import json { Json, RawJson }
 import keys { FakeKeys }
 import server/scenarios { TestClient }
 import ./practice {
-  Person, add_named, add_property, couple, signed_in, try_separate, try_decide, try_dispute,
-  preparer, with_server,
+  Person, add_named, add_property, couple, signed_in, try_separate, try_set_closed, try_decide,
+  try_dispute, preparer, with_server,
 }
 
 with scenarios
@@ -22,8 +22,8 @@ type Thing = income | property | dependent | document | joint_return | request
 
 type File = joint | own(Who)
 
-// `is_new` means that it was added after the separation. `answers` has the id of the paper that
-// each file got for a request.
+// `is_new` means that it was added after the separation. `closed` has each file where a request is
+// closed, with the id of the paper if one closed it.
 data Item {
   id: Text,
   title: Text,
@@ -31,17 +31,18 @@ data Item {
   names: Names,
   is_new: Bool,
   is_disputed: Bool = false,
-  answers: Map<File, Text> = Map(),
+  closed: Map<File, Text?> = Map(),
 }
 
-fn Item.is_closed_in(self, file: File) -> Bool { @answers.has(file) }
+fn Item.is_closed_in(self, file: File) -> Bool { @closed.has(file) }
 
 fn Item.is_in_doubt(self) -> Bool {
   if @thing == :joint_return or @is_closed_in(:joint) { return false }
   @is_disputed or @names == :nobody or (@thing == :dependent and @names == :both)
 }
 
-fn Item.is_in(self, file: File) -> Bool {
+// Whether the file should have it, leaving aside that a client keeps a request that they've closed.
+fn Item.belongs_in(self, file: File) -> Bool {
   :own(who) = file else return not @is_new
   is_named = @names == who.alone or @names == :both
   match @thing {
@@ -49,10 +50,11 @@ fn Item.is_in(self, file: File) -> Bool {
     :document => @names == :nobody or is_named
     :property => is_named
     :income | :dependent => is_named and not @is_in_doubt()
-    :request =>
-      @is_closed_in(file) or (is_named and not @is_in_doubt() and not @is_closed_in(:joint))
+    :request => is_named and not @is_in_doubt() and not @is_closed_in(:joint)
   }
 }
+
+fn Item.is_in(self, file: File) -> Bool { @belongs_in(file) or @is_closed_in(file) }
 
 // `joint` is the joint file's path.
 data Model { joint: Text, people: List<Person>, items: List<Item> = [], is_separated: Bool = false }
@@ -153,18 +155,32 @@ fn Model.answer(edit self, at: Int, who: Who) {
   if reply.status() != 201 { return }
 
   id = reply.text_at("id")
-  @items[at].answers[file] = id
+  @items[at].closed[file] = id
   names = if @is_separated { who.alone } else { Names.nobody }
   @items.push(Item { id, title, thing: :document, names, is_new: @is_separated })
 }
 
-type Action = dispute | decide(Names) | answer(Who)
+// The preparer closes or reopens a request, in the file that the client is in.
+fn Model.set_closed(edit self, at: Int, who: Who, is_closed: Bool) {
+  (item, file) = (@items[at], @file_of(who))
+  status = try_set_closed(@person(who).file, item.id, is_closed)
+  has_request = item.thing == :request and item.is_in(file)
+  expect status
+    == if not has_request { 404 } else if is_closed or item.belongs_in(file) { 204 } else { 409 }
+  if status != 204 or item.is_closed_in(file) == is_closed { return }
+
+  if is_closed { @items[at].closed[file] = none } else { _ = @items[at].closed.swap_remove(file) }
+}
+
+type Action = dispute | decide(Names) | answer(Who) | close(Who) | reopen(Who)
 
 fn Model.act(edit self, at: Int, action: Action) {
   match action {
     :dispute => @dispute(at)
     :decide(names) => @decide(at, names)
     :answer(who) => @answer(at, who)
+    :close(who) => @set_closed(at, who, true)
+    :reopen(who) => @set_closed(at, who, false)
   }
 }
 
@@ -196,7 +212,7 @@ fn Item.as_owed(self) -> Fields { quoted([("id", @id), ("title", @title)]) }
 fn Item.as_entry(self, file: File) -> Fields {
   var fields = quoted([("id", @id), ("title", @title), ("kind", @thing.name)])
   if @thing == :request { fields["is_closed"] = "{@is_closed_in(file)}" }
-  if @answers.get(file) is some(id) { fields["answer_id"] = json.quote(id) }
+  if @closed.get(file) is some(some(id)) { fields["answer_id"] = json.quote(id) }
   match file {
     :own(who) => if @thing == :property { fields["share"] = percentages(@names)[Int(who)] }
     :joint => {
@@ -319,4 +335,38 @@ test "the server agrees with the model after any steps" (
 ) {
   set_time_limit(120s)
   with_server(() => play(start, early, late))
+}
+
+// Each client's copy of a request is left open, answered, or closed by the preparer.
+fn pasts() -> List<List<Action>> {
+  for_ann: List<List<Action>> = [[], [:answer(:ann)], [:close(:ann)]]
+  for_bo: List<List<Action>> = [[], [:answer(:bo)], [:close(:bo)]]
+  for_ann.flat_map(hers => for_bo.map(his => hers + his))
+}
+
+// Generated steps seldom reach each of these, so this takes a request that both clients owed to
+// each state, once for every action.
+test "the server agrees with the model on every action, in every state of a shared request" {
+  set_time_limit(5m)
+  (owners, is_disputed) = (each(Names.first, :second, :both), each(false, true))
+  var actions: List<Action> = [:dispute]
+  for names in Names.all { actions.push(:decide(names)) }
+  for who in Who.all { actions += [:answer(who), :close(who), :reopen(who)] }
+
+  with_server(() => {
+    var model = Model.open()
+    for _ in 0..pasts().size * actions.size { model.add(:ann, :request, :both) }
+    model.separate()
+    for i, past in pasts() {
+      for j, action in actions {
+        at = i * actions.size + j
+        for earlier in past { model.act(at, earlier) }
+        model.decide(at, owners)
+        if is_disputed { model.dispute(at) }
+        model.act(at, action)
+      }
+    }
+
+    model.compare()
+  })
 }

@@ -93,4 +93,10 @@ pub fn try_decide(file: Str, id: Str, decision: Str) -> Int {
   preparer().put("{file}/items/{id}/decision", decision).status()
 }
 
+pub fn try_set_closed(file: Str, id: Str, is_closed: Bool) -> Int {
+  preparer()
+    .put("{file}/requests/{id}", json.object().put("is_closed", is_closed).finish())
+    .status()
+}
+
 pub fn open_questions() -> Text { titles_at(preparer(), "/questions") }

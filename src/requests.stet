@@ -6,7 +6,7 @@ import uuid { Uuid }
 import server/db { Page, Tx }
 import server/http
 import server/verbs { Verbs }
-import ./access { Client, InFile, PreparerInFile }
+import ./access { Client, Filed, InFile, PreparerInFile }
 import ./items { Paging }
 
 pub fn add_routes(edit router: http.Router<Text>) {
@@ -22,15 +22,13 @@ fn list_owed(me: Client, edit tx: Tx, paging: Paging) -> Page<Owed> {
 }
 
 // Fails with 404 unless the file has this request.
-fn is_closed(edit tx: Tx, file: InFile, id: Uuid) -> Bool {
-  error.found(
-    tx.one<Bool>("select is_closed from {file.items()} where id = {id} and kind = 'request'")
-  )
+fn find_request(edit tx: Tx, file: InFile, id: Uuid) -> Filed {
+  error.found(tx.find<Filed>(file.items().where("kind = 'request'"), id))
 }
 
 // Closes a request with a document that has just been uploaded.
 pub fn answer(edit tx: Tx, file: InFile, id: Uuid, document_id: Uuid) {
-  if is_closed(edit tx, file, id) {
+  if find_request(edit tx, file, id).is_closed {
     fail error.conflict("that request is closed", code: "closed")
   }
 
@@ -46,7 +44,12 @@ data Wanted is Json { is_closed: Bool }
 fn open_or_close(preparer: PreparerInFile, edit tx: Tx, id: Uuid, wanted: Wanted) {
   file = preparer.file
   file.stage.check_in_use()
-  if is_closed(edit tx, file, id) == wanted.is_closed { return }
+  request = find_request(edit tx, file, id)
+  if request.is_closed == wanted.is_closed { return }
+  if not wanted.is_closed {
+    file.stage.check_may_reopen(request.owners, request.is_disputed)
+  }
+
   tx.must_change("""
     update {file.filings()} set is_closed = {wanted.is_closed}, answer_id = null where item_id = {id}
     """)

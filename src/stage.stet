@@ -1,6 +1,7 @@
 // How far along a file is, which decides what may be added to it.
 import error
-import ./ownership { Owners, Side }
+import ./ownership { Owners, Side, includes }
+import ./sorting
 
 // A joint file is `separated` once each of its clients has a file of their `own`.
 pub type Stage = joint | separated | own(Side)
@@ -33,4 +34,21 @@ pub fn Stage.owners_of_new_item(self, named: Owners) -> Owners {
   }
 
   alone
+}
+
+// A client keeps a request that they've closed even if it's then disputed or given to the other
+// client, so having it in their file doesn't mean that they can be asked for it again.
+pub fn Stage.check_may_reopen(self, owners: Owners, is_disputed: Bool) {
+  claim succeeds == match self {
+    :joint => true
+    :separated => false
+    :own(:first) => owners is :first | :both and not is_disputed
+    :own(:second) => owners is :second | :both and not is_disputed
+  }
+
+  @check_in_use()
+  :own(side) = self else return
+  if not includes(sorting.place(:request, owners, is_disputed).holders, side) {
+    fail error.conflict("first decide that this client owes that request", code: "not_owed")
+  }
 }
