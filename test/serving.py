@@ -28,7 +28,7 @@ def whole_list(token, path):
     page = call(token, "GET", path)
     items = page["items"]
     while "next" in page:
-        page = call(token, "GET", f"{path}?after={page['next']}")
+        page = call(token, "GET", f"{path}{'&' if '?' in path else '?'}after={page['next']}")
         items += page["items"]
     return items
 
