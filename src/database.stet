@@ -163,5 +163,43 @@ pub Migrations is db.Schema {
             and (file.side is null or file.side = client.side))
         """,
     ),
+
+    // Earlier builds could reopen a request for a client who no longer owed it.
+    db.step(
+      "unfile_requests_not_owed",
+      """
+        delete from filing using item, file
+        where item.id = filing.item_id and file.id = filing.file_id
+          and item.kind = 'request' and file.side is not null and not filing.is_closed
+          and (item.is_disputed or item.owners not in (file.side, 'both'))
+        """,
+    ),
+    // An item is only where it was added if that file is still in use, or if it was closed there.
+    // Otherwise the preparer is asked about it if it's in doubt, and each named owner has it if it
+    // isn't. And a request is open in a client's own file only if it names them and isn't disputed.
+    //
+    // That's one rule because each subquery on `filing` adds to the cost of every filing.
+    db_rules.always(
+      "item_is_sorted",
+      "item",
+      """
+        (select
+          case
+            when bool_or(file.id = item.file_id and (file.separated_at is null or filing.is_closed))
+              then item.question is null and count(*) = 1
+            when item.is_disputed or item.owners = 'nobody'
+                or (item.kind = 'dependent' and item.owners = 'both')
+              then item.question is not null
+            else item.question is null
+              and count(*) filter (where file.side is not null and item.owners in (file.side, 'both'))
+                = case item.owners when 'both' then 2 else 1 end
+          end
+          and bool_and(
+            item.kind <> 'request' or file.side is null or filing.is_closed
+              or (item.owners in (file.side, 'both') and not item.is_disputed))
+        from filing join file on file.id = filing.file_id
+        where filing.item_id = item.id)
+        """,
+    ),
   ]
 }

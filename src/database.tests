@@ -3,7 +3,10 @@ import keys { FakeKeys }
 import sql
 import server/scenarios
 import server/test_db
-import ./practice { add_named, add_property, couple, separated, with_server }
+import ./practice {
+  add_named, add_property, couple, separated, signed_in, try_dispute, try_set_closed, preparer,
+  with_old_database, with_server,
+}
 
 with scenarios
 with Keys, KeyChecks = FakeKeys.with_keys([("DATABASE_URL", "".bytes)])
@@ -34,10 +37,12 @@ fn file_with(title: Str, side: Str) -> Text {
 test "the database refuses to lose a document" {
   with_server(() => {
     (ann, bo) = couple()
-    _ = (ann.upload("Deed", "&owners=both"), ann.upload("Return", "&is_joint_return=true"))
+    _ = (ann.upload("Deed"), ann.upload("Return", "&is_joint_return=true"))
+    _ = ann.upload("Lease", "&owners=both")
     _ = separated(ann, bo)
     expect unfile("Deed", "first") == "saved"
     expect unfile("Deed", "second").contains("document_is_reachable")
+    expect unfile("Lease", "first").contains("item_is_sorted")
     expect unfile("Return", "second").contains("document_is_reachable")
     expect outcome("delete from content").contains("content_is_kept")
   })
@@ -82,5 +87,101 @@ test "the database refuses to show one client what's new in the other's file" {
       update client set file_id = (select id from file where side = 'first') where side = 'second'
       """)
     expect moved.contains("client_is_in_their_own_file")
+  })
+}
+
+test "the database refuses to put a request on the list of a client who doesn't owe it" {
+  with_server(() => {
+    (wife, husband) = couple()
+    joint = wife.file
+    _ = add_named(joint, "request", "W-2", "first")
+    _ = add_named(joint, "request", "Receipts", "nobody")
+    expect try_set_closed(joint, add_named(joint, "request", "Passport", "both"), true) == 204
+    deed = add_named(joint, "request", "Deed", "both")
+    (ann, _) = separated(wife, husband)
+    expect try_set_closed(ann.file, deed, true) == 204
+      and try_dispute(preparer(), joint, deed) == 204
+
+    for title in ["W-2", "Receipts", "Passport", "Deed"] {
+      expect file_with(title, "second").contains("item_is_sorted")
+    }
+
+    reopened = outcome(
+      "update filing set is_closed = false where file_id in (select id from file where side = 'first')"
+    )
+    expect reopened.contains("item_is_sorted")
+    disputed =
+      outcome("update item set is_disputed = true, question = 'disputed' where title = 'W-2'")
+    expect disputed.contains("item_is_sorted")
+  })
+}
+
+test "the database refuses to drop an item from its owner's file, or a question about one" {
+  kind = each("request", "income")
+  with_server(() => {
+    (wife, husband) = couple()
+    for owners in ["nobody", "first", "both"] { _ = add_named(wife.file, kind, owners, owners) }
+    expect outcome("delete from filing").contains("item_is_sorted")
+
+    (ann, _) = separated(wife, husband)
+    _ = add_named(ann.file, kind, "new", "first")
+    for title in ["first", "both", "new"] {
+      expect unfile(title, "first").contains("item_is_sorted")
+    }
+
+    expect outcome("update item set question = null").contains("item_is_sorted")
+    expect outcome("update item set owners = 'both' where title = 'first'")
+      .contains("item_is_sorted")
+    expect outcome("update item set owners = 'first' where title = 'nobody'")
+      .contains("item_is_sorted")
+  })
+}
+
+test "the database refuses a separation that leaves an item unsorted" {
+  with_server(() => {
+    (ann, _) = couple()
+    _ = add_named(ann.file, "request", "Deed", "both")
+    half_done = outcome("""
+      with joint as (update file set separated_at = now() returning id),
+        own as (insert into file (joint_id, side) select joint.id, client.side from joint, client returning id, side)
+      update client set file_id = own.id from own where own.side = client.side
+      """)
+    expect half_done.contains("item_is_sorted")
+  })
+}
+
+const old_joint_file: Sql = """
+  with joint as (insert into file default values returning id),
+    clients as (
+      insert into client (file_id, side, name)
+      select id, side, side from joint, unnest(array['first', 'second']) side),
+    requests as (
+      insert into item
+        (file_id, kind, first_share, second_share, others_share, title, owners, is_disputed)
+      select joint.id, 'request', 0, 0, 0, request.* from joint, (values
+        ('Deed', 'both', false), ('W-2', 'first', false),
+        ('Lease', 'both', true), ('Passport', 'first', false)) request
+      returning file_id, id)
+  insert into filing (file_id, item_id) select * from requests
+  """
+
+// This leaves each client with all four requests, of which only the passport is closed.
+const old_separation: Sql = """
+  with joint as (update file set separated_at = now() returning id),
+    own as (
+      insert into file (joint_id, side)
+      select joint.id, client.side from joint, client returning id, side),
+    moved as (update client set file_id = own.id from own where own.side = client.side),
+    asked as (update item set question = 'disputed' where is_disputed)
+  insert into filing (file_id, item_id, is_closed)
+  select own.id, item.id, title = 'Passport' from own, item
+  """
+
+test "an upgrade takes a wrongly reopened request off the client's list, and nothing else" {
+  with_old_database(16, [old_joint_file, old_separation], () => {
+    clients = preparer().get("/clients")
+    ann = signed_in("ann", clients.text_at("items.0.id"))
+    bo = signed_in("bo", clients.text_at("items.1.id"))
+    expect ann.owed() == "Deed, W-2" and bo.owed() == "Deed" and bo.titles() == "Deed, Passport"
   })
 }

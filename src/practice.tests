@@ -1,6 +1,7 @@
 // What the scenes share. They run the real server beside an empty database, on a simulated network
 // and clock.
 import json
+import sql
 import server/db { Schema }
 import server/scenarios { Reply, TestClient, as_user }
 import server/test_db
@@ -9,11 +10,16 @@ import ./main
 
 const preparer_token: Str = "the-token-of-the-preparer"
 
-pub fn with_server(scene: fn()) {
+pub fn with_server(scene: fn()) { with_old_database(database.Migrations.steps.size, [], scene) }
+
+// The database starts with that many migrations and the rows of `inserts`. The server runs the
+// rest.
+pub fn with_old_database(migrations: Int, inserts: [Sql], scene: fn()) {
   test_db.run(
     main.main,
-    database.Migrations.steps,
+    database.Migrations.steps[..migrations],
     settings: ["PREPARER_TOKENS=pat:{preparer_token}"],
+    inserts: inserts,
     scene,
   )
 }
