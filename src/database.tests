@@ -185,3 +185,21 @@ test "an upgrade takes a wrongly reopened request off the client's list, and not
     expect ann.owed() == "Deed, W-2" and bo.owed() == "Deed" and bo.titles() == "Deed, Passport"
   })
 }
+
+// A sequence isn't rolled back, so it counts the tries.
+const conflicts_at_first: Sql = """
+  create sequence tries;
+  create function conflict() returns trigger language plpgsql as $$
+    begin
+      if nextval('tries') <= 20 then raise serialization_failure; end if;
+      return new;
+    end $$;
+  create trigger conflict before insert on file for each row execute function conflict()
+  """
+
+test "a write that conflicts twenty times is still saved" {
+  with_old_database(Migrations.steps.size, [conflicts_at_first], () => {
+    opened = preparer().post("/files", `{"first":{"name":"Ann"},"second":{"name":"Bo"}}`)
+    expect opened.status() == 201 and test_db.rows("select id from file").size == 1
+  })
+}

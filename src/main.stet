@@ -41,6 +41,10 @@ fn main() {
   // Transactions behave as if they ran one at a time, across all copies of the server. So whatever
   // is added during a separation is either sorted with the rest or refused.
   var opened = db.open_from_settings(db.all_serializable())
+
+  // While the tables are small, work on different files conflicts too, and can use up the default
+  // of 10 tries.
+  opened.max_attempts = 50
   opened.migrate<database.Migrations>()
 
   cores.each(config.core_count(port), _ => {
