@@ -201,5 +201,43 @@ pub Migrations is db.Schema {
         where filing.item_id = item.id)
         """,
     ),
+
+    // The rules above look at the rows as they now are. These refuse changes that would break a
+    // rule of NOTES.md and leave no sign of it.
+    db_rules.on_delete("item_is_kept", "item", "false"),
+    db_rules.on_delete("closed_request_is_kept", "filing", "not old.is_closed"),
+    db_rules.on_update(
+      "filing_stays_put",
+      "filing",
+      "new.file_id = old.file_id and new.item_id = old.item_id",
+    ),
+    db_rules.on_update(
+      "separated_file_closes_nothing",
+      "filing",
+      "exists (select 1 from file where file.id = new.file_id and file.separated_at is null)",
+    ),
+    db_rules.on_update(
+      "separation_is_final",
+      "file",
+      "old.separated_at is null or new.separated_at = old.separated_at",
+    ),
+
+    // These refuse a separation or an upload that's only half done.
+    db_rules.on_insert(
+      "own_file_needs_a_separation",
+      "file",
+      """
+        new.joint_id is null or exists (
+          select 1 from file joint where joint.id = new.joint_id and joint.separated_at is not null)
+        """,
+    ),
+    db_rules.on_insert(
+      "document_has_content",
+      "item",
+      """
+        new.kind not in ('document', 'joint_return')
+          or exists (select 1 from content where content.item_id = new.id)
+        """,
+    ),
   ]
 }

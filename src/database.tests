@@ -150,6 +150,59 @@ test "the database refuses a separation that leaves an item unsorted" {
   })
 }
 
+test "the database refuses to be rid of a request by deleting it, or closing it in the joint file" {
+  with_server(() => {
+    (wife, husband) = couple()
+    _ = add_named(wife.file, "request", "Receipts", "nobody")
+    _ = separated(wife, husband)
+    expect outcome("with unfiled as (delete from filing) delete from item").contains("item_is_kept")
+
+    closed =
+      outcome("with closed as (update filing set is_closed = true) update item set question = null")
+    expect closed.contains("separated_file_closes_nothing")
+  })
+}
+
+test "the database refuses to take a closed request from a client, or to move it to the other" {
+  with_server(() => {
+    (wife, husband) = couple()
+    deed = add_named(wife.file, "request", "Deed", "both")
+    (ann, _) = separated(wife, husband)
+    expect try_set_closed(ann.file, deed, true) == 204
+    expect try_dispute(preparer(), wife.file, deed) == 204
+    expect unfile("Deed", "first").contains("closed_request_is_kept")
+
+    moved = outcome(
+      "update filing set file_id = (select id from file where side = 'second') where is_closed"
+    )
+    expect moved.contains("filing_stays_put")
+  })
+}
+
+test "the database refuses an own file with no separation, and to undo a separation" {
+  with_server(() => {
+    (ann, bo) = couple()
+    early = outcome("insert into file (joint_id, side) select id, 'first' from file")
+    expect early.contains("own_file_needs_a_separation")
+    _ = separated(ann, bo)
+    expect outcome("update file set separated_at = null").contains("separation_is_final")
+  })
+}
+
+test "the database refuses a document that has nothing to open" {
+  kind = each("document", "joint_return")
+  with_server(() => {
+    _ = couple()
+    empty = outcome("""
+      with added as (
+        insert into item (file_id, kind, title, owners, first_share, second_share, others_share)
+        select id, {kind}, 'Scan', 'both', 0, 0, 0 from file returning file_id, id)
+      insert into filing (file_id, item_id) select * from added
+      """)
+    expect empty.contains("document_has_content")
+  })
+}
+
 const old_joint_file: Sql = """
   with joint as (insert into file default values returning id),
     clients as (
