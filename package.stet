@@ -8,3 +8,6 @@ limits src/main.stet
   // One file says which rows a statement can reach. Plain SQL can reach any.
   only src/access may use server/tables
   nobody may use db.unchecked
+
+  // Only a separation, a dispute or a decision changes what two files have at once.
+  only src/separation may use src/access.all_filings

@@ -9,7 +9,7 @@ import server/row
 import server/verbs { Verbs }
 import ./access { Preparer, PreparerInFile }
 import ./ownership { Owners, Side, includes }
-import ./sorting { Kind, Question }
+import ./sorting { Kind, Placement, Question }
 
 pub fn add_routes(edit router: http.Router<Text>) {
   router.with(http.Options { cpu: 2s }, group => {
@@ -59,6 +59,57 @@ fn move_to_own_file(edit tx: Tx, staff: Preparer, joint_id: Uuid, side: Side) ->
   id
 }
 
+// Rule 6 in NOTES.md, without the tables in sorting.stet.
+spec fn is_owed_by(item: Facts, side: Side) -> Bool {
+  item.kind == :request
+    and not item.is_disputed
+    and (item.owners, side) is (:both, _) | (:first, :first) | (:second, :second)
+}
+
+fn Facts.placement(self) -> Placement { sorting.place(@kind, @owners, @is_disputed) }
+
+fn ids_to_file(items: [Facts], side: Side) -> List<Uuid> {
+  // A client gets each request that they owe, and no other.
+  claim every item in items {
+    if is_owed_by(item, side) { result.has(item.id) }
+  }
+
+  claim every id in result {
+    any item in items {
+      item.id == id and (item.kind != :request or is_owed_by(item, side))
+    }
+  }
+
+  items.filter(item => includes(item.placement().holders, side)).map(item => item.id)
+}
+
+fn ids_to_unfile(items: [Facts], side: Side) -> List<Uuid> {
+  // A client loses each request that they don't owe, and none that they do.
+  claim every item in items {
+    if item.kind == :request and not is_owed_by(item, side) { result.has(item.id) }
+  }
+
+  claim every id in result {
+    any item in items { item.id == id and not is_owed_by(item, side) }
+  }
+
+  items.filter(item => not includes(item.placement().holders, side)).map(item => item.id)
+}
+
+fn ids_to_ask_about(items: [Facts], question: Question) -> List<Uuid> {
+  items.filter(item => item.placement().question == question).map(item => item.id)
+}
+
+pub proof fn no_item_is_dropped(items: [Facts]) {
+  claim every item in items {
+    ids_to_file(items, :first).has(item.id)
+      or ids_to_file(items, :second).has(item.id)
+      or ids_to_ask_about(items, :disputed).has(item.id)
+      or ids_to_ask_about(items, :no_named_owner).has(item.id)
+      or ids_to_ask_about(items, :claimed_by_both).has(item.id)
+  }
+}
+
 data NewFiling is Row { file_id: Uuid, item_id: Uuid }
 
 // Puts items of a separated joint file into the right clients' files, takes them out of the
@@ -66,28 +117,22 @@ data NewFiling is Row { file_id: Uuid, item_id: Uuid }
 // that they aren't asked for it again.
 pub fn sort_items(edit tx: Tx, preparer: PreparerInFile, items: [Facts]) {
   (staff, joint) = (preparer.staff, preparer.file)
-  placed = items.map(item => (item.id, sorting.place(item.kind, item.owners, item.is_disputed)))
-
   for side in Side.all {
     file_id = row.required(
       tx.one<Uuid>(
         "select id from {access.all_files(staff)} where joint_id = {joint.id} and side = {side}"
       )
     )
-    held = placed.filter(((_, placement)) => includes(placement.holders, side))
-    filings = held.map(((item_id, _)) => NewFiling { file_id, item_id })
+    filings = ids_to_file(items, side).map(item_id => NewFiling { file_id, item_id })
     _ = tx.insert_all(access.all_filings(staff), filings, "(file_id, item_id) do nothing")
-
-    not_held =
-      placed.filter(((_, placement)) => not includes(placement.holders, side)).map(((id, _)) => id)
     tx.execute("""
       delete from {access.all_filings(staff)}
-      where file_id = {file_id} and item_id = any({not_held}) and not is_closed
+      where file_id = {file_id} and item_id = any({ids_to_unfile(items, side)}) and not is_closed
       """)
   }
 
   for question in Question.all {
-    ids = placed.filter(((_, placement)) => placement.question == question).map(((id, _)) => id)
+    ids = ids_to_ask_about(items, question)
     tx.execute("update {joint.items_added()} set question = {question} where id = any({ids})")
   }
 }
