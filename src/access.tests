@@ -5,42 +5,89 @@ import server/access_test { Customer }
 import server/scenarios { Reply }
 import server/two_worlds
 import ./practice {
-  Person, add_named, add_property, couple, preparer, separated, try_decide, try_dispute,
-  with_server,
+  Person, add_named, add_property, couple, outcome, try_set_closed, preparer, separated, try_decide,
+  try_dispute, with_server,
 }
 
 with scenarios
 with Keys, KeyChecks = FakeKeys.with_keys([("DATABASE_URL", "".bytes)])
 
-// Makes every kind of change that a client's own file can have, and returns the last reply.
-fn start_a_new_life(ann: Person, shared_request: Str, unwanted_request: Str) -> Reply {
-  _ = ann.upload("Lease")
-  _ = ann.upload("Scan", "&answers={shared_request}")
-  for kind in ["income", "dependent", "request"] { _ = add_named(ann.file, kind, "New", "first") }
-  _ = add_property(ann.file, "Flat", `{"first":50,"others":50}`)
-  closed = preparer().put("{ann.file}/requests/{unwanted_request}", `{"is_closed":true}`)
-  expect closed.status() == 204
-  ann.browser.put("/me/details", `{"name":"Ann Lee","address":"4 Elm Street"}`)
+// Separates a couple, and returns the client who will have something to hide, and then the other.
+fn mover_and_other(wife: Person, husband: Person, is_ann_moving: Bool) -> (Person, Person) {
+  (ann, bo) = separated(wife, husband)
+  if is_ann_moving { (ann, bo) } else { (bo, ann) }
 }
 
-// The scene runs with and without Ann's changes, and Bo has to get the same replies in both.
-test "Bo can't tell that anything was added to Ann's file" {
-  set_time_limit(5m)
+// Makes every kind of change that a client's own file can have, and returns the last reply.
+fn start_a_new_life(mover: Person, shared_request: Str, unwanted_request: Str) -> Reply {
+  side = mover.browser.get("/me").text_at("side")
+  _ = mover.upload("Lease", "&answers={shared_request}")
+  expect try_set_closed(mover.file, shared_request, false) == 204
+  _ = mover.upload("Scan", "&answers={shared_request}")
+  _ = mover.upload("Scan")
+  for kind in ["income", "dependent", "request"] { _ = add_named(mover.file, kind, "New", side) }
+  _ = add_property(mover.file, "Flat", `{"` + side + `":50,"others":50}`)
+  expect try_set_closed(mover.file, unwanted_request, true) == 204
+  mover.browser.put("/me/details", `{"name":"Lee","address":"4 Elm Street"}`)
+}
+
+// The preparer disputes a shared request and decides it each way, from each of those states, and
+// leaves it with both clients. The watcher reads their lists after every step.
+fn settle_every_way(joint: Str, request: Str, watcher: Person) {
+  steps = "disputed first second disputed second first disputed both first both second both"
+  for step in steps.words() {
+    status = if step == "disputed" {
+      try_dispute(preparer(), joint, request)
+    } else {
+      try_decide(joint, request, `{"owners":"` + step + `"}`)
+    }
+
+    expect status == 204
+    _ = (watcher.titles(), watcher.owed())
+  }
+}
+
+// The scene runs with and without one client's changes, and the other has to get the same replies
+// in both.
+test "neither client can tell that anything was added to the other's file" {
+  set_time_limit(10m)
+  is_ann_moving = each(true, false)
   two_worlds.run(with_server, worlds => {
     (wife, husband) = couple()
     deed = add_named(wife.file, "request", "Deed", "both")
     statement = add_named(wife.file, "request", "Statement", "both")
     _ = add_property(wife.file, "House", `{"first":50,"second":50}`)
     _ = wife.upload("Return", "&is_joint_return=true")
-    (ann, bo) = separated(wife, husband)
+    (mover, other) = mover_and_other(wife, husband, is_ann_moving)
 
     _ = worlds.secretly(
-      owner: ann.browser,
-      outsiders: [bo.browser],
-      () => start_a_new_life(ann, deed, statement),
+      owner: mover.browser,
+      outsiders: [other.browser],
+      () => start_a_new_life(mover, deed, statement),
     )
-    for file in [wife.file, ann.file, bo.file] { _ = try_dispute(bo.browser, file, deed) }
-    _ = bo.upload("Copy", "&answers={deed}")
+    _ = (other.titles(), other.owed())
+    for request in [deed, statement] { settle_every_way(wife.file, request, other) }
+    for file in [wife.file, mover.file, other.file] { _ = try_dispute(other.browser, file, deed) }
+    _ = other.upload("Copy", "&answers={deed}")
+  })
+}
+
+test "a client whose file is full takes no room from the other" {
+  set_time_limit(120s)
+  is_ann_moving = each(true, false)
+  with_server(() => {
+    (wife, husband) = couple()
+    (mover, other) = mover_and_other(wife, husband, is_ann_moving)
+    filled = outcome("""
+      with added as (
+        insert into item (file_id, kind, title, owners, first_share, second_share, others_share)
+        select file_id, 'income', 'Job', side, 0, 0, 0 from client, generate_series(1, 9999)
+        where client.id::text = {mover.id} returning file_id, id)
+      insert into filing (file_id, item_id) select * from added
+      """)
+    expect filled == "saved"
+    expect mover.try_upload("Last").status() == 201 and mover.try_upload("More").status() == 409
+    expect other.try_upload("Lease").status() == 201
   })
 }
 

@@ -4,21 +4,12 @@ import sql
 import server/scenarios
 import server/test_db
 import ./practice {
-  add_named, add_property, couple, separated, signed_in, try_dispute, try_set_closed, preparer,
-  with_old_database, with_server,
+  add_named, add_property, couple, outcome, separated, signed_in, try_dispute, try_set_closed,
+  preparer, with_old_database, with_server,
 }
 
 with scenarios
 with Keys, KeyChecks = FakeKeys.with_keys([("DATABASE_URL", "".bytes)])
-
-// Returns why the database refused a statement, or "saved".
-fn outcome(statement: sql.Statement) -> Text {
-  with db.Pool = db.new_pool(), db.Db = test_db.of_scene() {
-    db.transaction(tx => tx.execute(statement)) catch e { return e.operator_message() }
-  }
-
-  "saved"
-}
 
 fn unfile(title: Str, side: Str) -> Text {
   outcome("""

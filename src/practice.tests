@@ -24,6 +24,15 @@ pub fn with_old_database(migrations: Int, inserts: [Sql], scene: fn()) {
   )
 }
 
+// Returns why the database refused a statement, or "saved".
+pub fn outcome(statement: sql.Statement) -> Text {
+  with db.Pool = db.new_pool(), db.Db = test_db.of_scene() {
+    db.transaction(tx => tx.execute(statement)) catch e { return e.operator_message() }
+  }
+
+  "saved"
+}
+
 pub fn with_token(name: Str, token: Str) -> TestClient {
   as_user(name).with_header("authorization", "Bearer {token}")
 }
