@@ -1,7 +1,10 @@
 import keys { FakeKeys }
 import tasks
 import server/scenarios
-import ./practice { add_named, couple, preparer, with_server }
+import ./practice {
+  add_named, couple, preparer, separated, signed_in, try_decide, try_separate, try_set_closed,
+  with_server,
+}
 
 with scenarios
 with Keys, KeyChecks = FakeKeys.with_keys([("DATABASE_URL", "".bytes)])
@@ -53,5 +56,42 @@ test "when both clients answer a request at once, one is told that it's closed" 
     })
 
     expect statuses.sorted() == [201, 409] and people[0].titles() == "Deed, Scan"
+  })
+}
+
+test "a request that's reopened while it's given to the other client ends up on their list alone" {
+  with_server(() => {
+    (wife, husband) = couple()
+    id = add_named(wife.file, "request", "Deed", "both")
+    (ann, bo) = separated(wife, husband)
+    expect try_set_closed(ann.file, id, true) == 204
+    (reopened, decided) = simulate(
+      only: [],
+      () => tasks.all(
+        () => try_set_closed(ann.file, id, false),
+        () => try_decide(wife.file, id, `{"owners":"second"}`),
+      ),
+    )
+
+    expect decided == 204 and ann.owed() == "" and bo.owed() == "Deed"
+    expect (reopened, ann.titles()) is (204, "") | (409, "Deed")
+  })
+}
+
+test "a request that's reopened during a separation is owed, unless that was refused" {
+  with_server(() => {
+    (wife, _) = couple()
+    id = add_named(wife.file, "request", "Deed", "first")
+    expect try_set_closed(wife.file, id, true) == 204
+    (reopened, divided) = simulate(
+      only: [],
+      () => tasks.all(
+        () => try_set_closed(wife.file, id, false),
+        () => try_separate(wife.file).status(),
+      ),
+    )
+
+    expect divided == 201
+    expect (reopened, signed_in("ann", wife.id).owed()) is (204, "Deed") | (409, "")
   })
 }
