@@ -6,6 +6,7 @@
 - **What about a past joint return that turns up after the separation?** Sharing it would break rule 2, so the service doesn't. The preparer can upload it to each client's file as a document.
 - **How does a client sign in?** With a token that the preparer hands them. A couple may know each other's tokens, so separating ends both, and the preparer hands out new ones.
 - **May anything be deleted?** Nothing can be, given rule 1. So there's no way to take back a document that a preparer uploads to the wrong client's own file, or to unmark a joint return.
+- **Does a decision reopen a request?** No. If the preparer closes Ann's copy of a shared request, and later decides that it's hers alone, Bo's copy goes and hers stays closed. Nobody then owes it until the preparer reopens hers. Here that counts as closed under rule 6, and not as dropped.
 
 ## Rules that must always hold
 1. No document is lost: at least one of us can always open it.
