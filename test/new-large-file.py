@@ -4,20 +4,14 @@
 Each list is timed against itself once there are statistics, so the machine's speed matters little.
 A second join to the filings once made it at least twenty times slower.
 """
-import os
-import subprocess
 import time
 
-from serving import PREPARER, call, open_file, server, sign_in, timed, whole_list
+from serving import PREPARER, call, open_file, server, sign_in, sql, timed, whole_list
 
 TABLES = ["file", "client", "item", "filing"]
 OF_EACH_KIND = 3333
 MAX_SLOWDOWN = 8  # It is usually about 2.
 MAX_SECONDS = 8  # This catches a list that's slow either way. One usually takes half a second.
-
-
-def sql(statement):
-    subprocess.run(["psql", "-Xq", "-d", os.environ["DATABASE_URL"], "-c", statement], check=True)
 
 
 def gather_statistics():

@@ -10,8 +10,8 @@ PREPARER = "the-token-of-the-preparer"
 PORT = int(os.environ["PORT"])
 
 
-def call(token, method, path, body=None, expect=None):
-    """Returns the reply's JSON or bytes. Its status has to be `expect`, or else a 2xx."""
+def send(token, method, path, body=None):
+    """Returns the reply's status, and its JSON or bytes."""
     headers = {"authorization": f"Bearer {token}"}
     if isinstance(body, dict):
         body, headers["content-type"] = json.dumps(body), "application/json"
@@ -19,9 +19,15 @@ def call(token, method, path, body=None, expect=None):
         server.request(method, path, body, headers)
         reply = server.getresponse()
         data = reply.read()
-    is_expected = reply.status == expect if expect else reply.status // 100 == 2
-    assert is_expected, (method, path, reply.status, data[:300])
-    return json.loads(data) if "json" in reply.getheader("content-type", "") else data
+    return reply.status, json.loads(data) if "json" in reply.getheader("content-type", "") else data
+
+
+def call(token, method, path, body=None, expect=None):
+    """Returns the reply's JSON or bytes. Its status has to be `expect`, or else a 2xx."""
+    status, data = send(token, method, path, body)
+    is_expected = status == expect if expect else status // 100 == 2
+    assert is_expected, (method, path, status, str(data)[:300])
+    return data
 
 
 def whole_list(token, path):
@@ -31,6 +37,10 @@ def whole_list(token, path):
         page = call(token, "GET", f"{path}{'&' if '?' in path else '?'}after={page['next']}")
         items += page["items"]
     return items
+
+
+def sql(statement):
+    subprocess.run(["psql", "-Xq", "-d", os.environ["DATABASE_URL"], "-c", statement], check=True)
 
 
 def open_file():
