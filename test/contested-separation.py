@@ -25,11 +25,34 @@ def repeat_until(future, request):
     return statuses
 
 
-with server(), ThreadPoolExecutor() as pool:
+def writes_to(opened):
+    """Returns each write that a client can make, and a preparer's, with its status before and after the separation."""
+    bo, joint = sign_in(opened["second_client_id"])
+    deed = call(PREPARER, "POST", f"{joint}/items", {"kind": "request", "title": "Deed"})["id"]
+    return {
+        "a dispute": ((bo, "POST", f"{joint}/items/{deed}/dispute"), 204, 401),
+        "an upload": ((bo, "POST", f"{joint}/documents?title=Scan", b"a scan"), 201, 401),
+        "new details": ((bo, "PUT", "/me/details", {"name": "Bo"}), 204, 401),
+        "a new item": ((PREPARER, "POST", f"{joint}/items", {"kind": "income", "title": "Job"}), 201, 409),
+    }
+
+
+def separate_during(write, pool):
+    opened = open_file()
+    request, before, after = writes_to(opened)[write]
+    stranger, their_file = sign_in(open_file()["first_client_id"])
+
+    separation = pool.submit(call, PREPARER, "POST", f"/files/{opened['id']}/separation")
+    elsewhere = pool.submit(repeat_until, separation, (stranger, "POST", f"{their_file}/documents?title=A", b"a"))
+    statuses = repeat_until(separation, request)
+    separation.result()
+    saved = statuses.count(before)
+    assert statuses == [before] * saved + [after] * (len(statuses) - saved), statuses
+    assert set(elsewhere.result()) == {201}, elsewhere.result()
+
+
+with server(), ThreadPoolExecutor(2) as pool:
     sql(SLOW_SEPARATIONS)
-    bo, joint = sign_in(open_file()["second_client_id"])
-    sam = call(PREPARER, "POST", f"{joint}/items", {"kind": "dependent", "title": "Sam", "owners": "first"})
-    with timed("dispute"):
-        separation = pool.submit(call, PREPARER, "POST", f"{joint}/separation")
-        repeat_until(separation, (bo, "POST", f"{joint}/items/{sam['id']}/dispute"))
-        separation.result()
+    for write in writes_to(open_file()):
+        with timed(write):
+            separate_during(write, pool)
