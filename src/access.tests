@@ -1,6 +1,7 @@
 // Tests that try every route, including any that's added later, for what one client can learn of
 // another.
 import keys { FakeKeys }
+import tasks
 import server/access_test { Customer }
 import server/scenarios { Reply }
 import server/two_worlds
@@ -86,7 +87,8 @@ test "a client whose file is full takes no room from the other" {
       insert into filing (file_id, item_id) select * from added
       """)
     expect filled == "saved"
-    expect mover.try_upload("Last").status() == 201 and mover.try_upload("More").status() == 409
+    expect tasks.map_index(2, _ => mover.try_upload("Last").status()).sorted() == [201, 409]
+    expect mover.try_upload("More").status() == 409
     expect other.try_upload("Lease").status() == 201
   })
 }

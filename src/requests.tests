@@ -78,6 +78,24 @@ test "a request that's reopened while it's given to the other client ends up on 
   })
 }
 
+test "a request that's answered while it's given to the other client keeps its answer, or has none" {
+  with_server(() => {
+    (wife, husband) = couple()
+    id = add_named(wife.file, "request", "Deed", "both")
+    (ann, bo) = separated(wife, husband)
+    (answered, decided) = simulate(
+      only: [],
+      () => tasks.all(
+        () => ann.try_upload("Scan", "&answers={id}").status(),
+        () => try_decide(wife.file, id, `{"owners":"second"}`),
+      ),
+    )
+
+    expect decided == 204 and ann.owed() == "" and bo.owed() == "Deed"
+    expect (answered, ann.titles()) is (201, "Deed, Scan") | (404, "")
+  })
+}
+
 test "a request that's reopened during a separation is owed, unless that was refused" {
   with_server(() => {
     (wife, _) = couple()

@@ -4,7 +4,7 @@ import server/scenarios { wait }
 import server/test_db
 import ./practice {
   add_named, add_property, couple, preparer, separated, signed_in, titles_at, try_decide,
-  try_separate, with_server,
+  try_dispute, try_separate, with_server,
 }
 
 with scenarios
@@ -114,6 +114,23 @@ test "what arrives during a separation is either sorted with the rest or refused
     expect statuses[0] == 201
     expect (statuses[1], ann.titles()) is (201, "W-2") | (401, "")
     expect (statuses[2], bo.titles()) is (201, "Deed") | (409, "")
+  })
+}
+
+test "a dependent who's disputed during a separation is with neither client, unless that was refused" {
+  with_server(() => {
+    (wife, husband) = couple()
+    sam = add_named(wife.file, "dependent", "Sam", "first")
+    (disputed, divided) = simulate(
+      only: [],
+      () => tasks.all(
+        () => try_dispute(husband.browser, wife.file, sam),
+        () => try_separate(wife.file).status(),
+      ),
+    )
+
+    expect divided == 201
+    expect (disputed, signed_in("ann", wife.id).titles()) is (204, "") | (401, "Sam")
   })
 }
 
