@@ -15,7 +15,7 @@
 4. Each property's shares total one hundred percent, and whoever has a share has the property in their file.
 5. We both keep our past joint returns.
 6. Once we've separated, my list shows what I still owe, and nothing else. No open request is dropped: one of us owes it, or the preparer is asked who does.
-7. Our file is separated once and completely, or not at all.
+7. Our file is separated once and completely, or not at all. Neither of us can stop that by writing to it.
 
 ## Other rules
 - Until they separate, both clients see all of the joint file's items, and owe all of its open requests. Neither is ever shown the other's email, phone or address.

@@ -7,6 +7,7 @@ import server/auth
 import server/config
 import server/db { Tx }
 import server/http { MaybeStaff, SignedIn, Staff }
+import server/row
 import server/tables
 import server/verbs
 import ./ownership { Owners, Shares, Side }
@@ -35,8 +36,46 @@ pub fn sign_in(request: http.SignInRequest, preparers: config.Tokens) -> auth.Si
   })
 }
 
-// A client who is signed in.
-pub check Client { pub readonly id: Uuid, file_id: Uuid }
+// Someone who may use the file in the path: a preparer, or a client who is in that file now.
+pub check InFile {
+  pub readonly id: Uuid,
+  pub readonly stage: Stage,
+  pub readonly joint_id: Uuid?,
+  staff: Preparer?,
+  is_locked: Bool,
+}
+
+data FileRow is Row { id: Uuid, joint_id: Uuid?, side: Side?, separated_at: Moment? }
+
+// This asks the database and not the route, since an upload's caller is first admitted in a
+// transaction that only reads.
+fn is_writing(edit tx: Tx) -> Bool {
+  row.required(tx.one<Bool>("select current_setting('transaction_read_only') = 'off'"))
+}
+
+// A file's writes take turns, so what one has read stays true until it commits. Locks are taken in
+// this order: a joint file, its own files, and then clients.
+fn load_file(edit tx: Tx, id: Uuid, staff: Preparer?) -> InFile {
+  is_locked = is_writing(edit tx)
+  file = error.found(
+    if is_locked {
+      tx.one<FileRow>("select * from {Files.rows()} where id = {id} for no key update")
+    } else {
+      tx.find<FileRow>(Files.rows(), id)
+    }
+  )
+
+  stage: Stage = match (file.side, file.separated_at) {
+    (some(side), _) => :own(side)
+    (none, some(_)) => :separated
+    (none, none) => :joint
+  }
+
+  InFile { id, stage, joint_id: file.joint_id, staff, is_locked }
+}
+
+// A client who is signed in, and the file that they're in.
+pub check Client { pub readonly id: Uuid, pub readonly file: InFile }
 
 data ClientIds is Row { id: Uuid, file_id: Uuid }
 
@@ -44,10 +83,17 @@ fn client_of(edit tx: Tx, caller: SignedIn<Text>) -> Client {
   if caller.role != Int(Role.client) { fail error.forbidden("this is for a client") }
 
   sign_in_id = uuid.parse(caller.id) else panic("sign_in gives each client a UUID")
-  found = tx.one<ClientIds>(
-    "select id, file_id from {Clients.rows()} where sign_in_id = {sign_in_id}"
-  ) else fail error.new(401, code: "token_ended")
-  Client { id: found.id, file_id: found.file_id }
+  signed_in = Clients.rows().where("sign_in_id = {sign_in_id}")
+  ended = error.new(401, code: "token_ended")
+  found = tx.one<ClientIds>("select id, file_id from {signed_in}") else fail ended
+  file = load_file(edit tx, found.file_id, none)
+
+  // The write that this one waited for may have been the separation.
+  if file.is_locked {
+    _ = tx.one<Uuid>("select id from {signed_in} for no key update") else fail ended
+  }
+
+  Client { id: found.id, file }
 }
 
 pub Client is verbs.Caller<Text> {
@@ -55,39 +101,17 @@ pub Client is verbs.Caller<Text> {
   fn admit(take by: SignedIn<Text>, _given: (), edit tx: Tx) -> Client { client_of(edit tx, by) }
 }
 
-// Someone who may use the file in the path: a preparer, or a client who is in that file now.
-pub check InFile {
-  pub readonly id: Uuid,
-  pub readonly stage: Stage,
-  pub readonly joint_id: Uuid?,
-  staff: Preparer?,
-}
-
 data FilePath { file: Uuid }
-data FileRow is Row { id: Uuid, joint_id: Uuid?, side: Side?, separated_at: Moment? }
-
-fn load_file(edit tx: Tx, id: Uuid, staff: Preparer?) -> InFile {
-  file = error.found(tx.find<FileRow>(Files.rows(), id))
-  stage: Stage = match (file.side, file.separated_at) {
-    (some(side), _) => :own(side)
-    (none, some(_)) => :separated
-    (none, none) => :joint
-  }
-
-  InFile { id, stage, joint_id: file.joint_id, staff }
-}
-
-pub fn Client.file(self, edit tx: Tx) -> InFile { load_file(edit tx, @file_id, none) }
 
 pub InFile is verbs.Caller<Text> {
   checks = ["in file"]
   fn admit(take by: MaybeStaff<Text>, given: FilePath, edit tx: Tx) -> InFile {
-    // Another client's file gets 404, as if it didn't exist.
-    if by.staff is none and client_of(edit tx, by.caller).file_id != given.file {
-      fail error.not_found()
-    }
+    if by.staff is not none { return load_file(edit tx, given.file, by.staff) }
 
-    load_file(edit tx, given.file, by.staff)
+    // Another client's file gets 404, as if it didn't exist.
+    file = client_of(edit tx, by.caller).file
+    if file.id != given.file { fail error.not_found() }
+    file
   }
 }
 

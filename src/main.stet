@@ -38,12 +38,11 @@ fn main() {
   // Check the settings first, since a migration can't be undone.
   http_config.validate(host)
 
-  // Transactions behave as if they ran one at a time, across all copies of the server. So whatever
-  // is added during a separation is either sorted with the rest or refused.
-  var opened = db.open_from_settings(db.all_serializable())
+  // Each write locks its file in access.stet, across all copies of the server. Serializable
+  // transactions wouldn't do, since a long separation would keep losing to short writes.
+  var opened = db.open_from_settings(db.all_read_committed())
 
-  // While the tables are small, work on different files conflicts too, and can use up the default
-  // of 10 tries.
+  // The database may still have a transaction start again, as after a deadlock.
   opened.max_attempts = 50
   opened.migrate<database.Migrations>()
 

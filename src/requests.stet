@@ -17,7 +17,7 @@ pub fn add_routes(edit router: http.Router<Text>) {
 data Owed is Json, Row { id: Uuid, title: Text, created_at: Moment }
 
 fn list_owed(me: Client, edit tx: Tx, paging: Paging) -> Page<Owed> {
-  owed = me.file(edit tx).items().where("kind = 'request' and not is_closed")
+  owed = me.file.items().where("kind = 'request' and not is_closed")
   tx.page<Owed>(owed, "created_at, id", paging.page())
 }
 

@@ -118,11 +118,11 @@ data NewFiling is Row { file_id: Uuid, item_id: Uuid }
 pub fn sort_items(edit tx: Tx, preparer: PreparerInFile, items: [Facts]) {
   (staff, joint) = (preparer.staff, preparer.file)
   for side in Side.all {
-    file_id = row.required(
-      tx.one<Uuid>(
-        "select id from {access.all_files(staff)} where joint_id = {joint.id} and side = {side}"
-      )
-    )
+    // The lock keeps a request from being answered or reopened there meanwhile.
+    file_id = row.required(tx.one<Uuid>("""
+      select id from {access.all_files(staff)}
+      where joint_id = {joint.id} and side = {side} for no key update
+      """))
     filings = ids_to_file(items, side).map(item_id => NewFiling { file_id, item_id })
     _ = tx.insert_all(access.all_filings(staff), filings, "(file_id, item_id) do nothing")
     tx.execute("""
