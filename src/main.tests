@@ -1,6 +1,6 @@
 import keys { FakeKeys }
 import server/scenarios { anonymous }
-import ./practice { couple, preparer, separated, signed_in, with_server, with_token }
+import ./practice { couple, preparer, separated, signed_in, with_server, with_setting, with_token }
 
 with scenarios
 
@@ -62,5 +62,16 @@ test "a preparer finds a client by name, and goes from their file to the joint o
     joint = preparer().get("/files/{own.text_at("joint_id")}")
     expect joint.text_at("stage") == "separated"
     expect "/files/{joint.text_at("clients.1.file_id")}" == bo.file
+  })
+}
+
+test "a client can't store idempotency keys without end" {
+  with_setting("CLIENT_WRITES_PER_DAY=3", () => {
+    (_, bo) = couple()
+    statuses = List.filled_by(4, i => {
+      bo.browser.with_header("idempotency-key", "{i}").put("/me/details", `{"name":"Bo"}`).status()
+    })
+
+    expect statuses == [204, 204, 204, 429]
   })
 }

@@ -15,10 +15,20 @@ pub fn with_server(scene: fn()) { with_old_database(database.Migrations.steps.si
 // The database starts with that many migrations and the rows of `inserts`. The server runs the
 // rest.
 pub fn with_old_database(migrations: Int, inserts: [Sql], scene: fn()) {
+  run_server(migrations, inserts, [], scene)
+}
+
+// `setting` is an environment variable, as in "NAME=value".
+pub fn with_setting(setting: Str, scene: fn()) {
+  run_server(database.Migrations.steps.size, [], [copy setting], scene)
+}
+
+fn run_server(migrations: Int, inserts: [Sql], take settings: List<Text>, scene: fn()) {
+  settings.push("PREPARER_TOKENS=pat:{preparer_token}")
   test_db.run(
     main.main,
     database.Migrations.steps[..migrations],
-    settings: ["PREPARER_TOKENS=pat:{preparer_token}"],
+    settings: settings,
     inserts: inserts,
     scene,
   )
