@@ -9,5 +9,8 @@ limits src/main.stet
   only src/access may use server/tables
   nobody may use db.unchecked
 
+  // Clients only come in through the callers in src/access, where their writes are counted.
+  only src/access may use http.SignedIn.admit, http.MaybeStaff.admit, http.IfSignedIn.admit
+
   // Only a separation, a dispute or a decision changes what two files have at once.
   only src/separation may use src/access.all_filings

@@ -1,6 +1,9 @@
 import keys { FakeKeys }
-import server/scenarios { anonymous }
-import ./practice { couple, preparer, separated, signed_in, with_server, with_setting, with_token }
+import server/scenarios { anonymous, wait }
+import ./practice {
+  Person, add_named, couple, preparer, try_dispute, separated, signed_in, with_server, with_setting,
+  with_token,
+}
 
 with scenarios
 
@@ -73,5 +76,43 @@ test "a client can't store idempotency keys without end" {
     })
 
     expect statuses == [204, 204, 204, 429]
+  })
+}
+
+table Write      | usual_status: Int {
+  details        | 204
+  dispute        | 204
+  upload         | 201
+  refused_upload | 404
+}
+
+fn try_write(by: Person, write: Write, item: Str) -> Int {
+  match write {
+    :details => by.browser.put("/me/details", `{"name":"Lee"}`).status()
+    :dispute => try_dispute(by.browser, by.file, item)
+    :upload => by.try_upload("Scan").status()
+    :refused_upload => by.try_upload("Scan", "&answers={by.id}").status()
+  }
+}
+
+test "each of a client's writes counts toward their limit for the day, and toward nobody else's" {
+  spent_on = each(Write.all)
+  with_setting("CLIENT_WRITES_PER_DAY=2", () => {
+    (ann, bo) = couple()
+    deed = add_named(bo.file, "request", "Deed", "both")
+    for _ in 0..2 {
+      expect try_write(bo, spent_on, deed) == spent_on.usual_status
+    }
+
+    for write in Write.all { expect try_write(bo, write, deed) == 429 }
+
+    expect bo.owed() == "Deed"
+    expect try_write(ann, spent_on, deed) == spent_on.usual_status
+    for _ in 0..3 { expect try_dispute(preparer(), bo.file, deed) == 204 }
+
+    wait(23h)
+    expect try_write(bo, spent_on, deed) == 429
+    wait(2h)
+    expect try_write(bo, spent_on, deed) == spent_on.usual_status
   })
 }
