@@ -28,3 +28,4 @@
 - What's added to a client's own file is theirs, and its `owners` may be left out. The service doesn't notice if a preparer adds a dependent there who is also in the joint file.
 - Every preparer can reach every file. A client's token lasts until it's replaced or the couple separates.
 - A document has from 1 byte to 20 MiB, and a title or a name up to 200 characters. Up to 10,000 items and 1 GiB can be added to a file, not counting what it got from the joint file.
+- A client who has sent their limit of writes in the last 24 hours, counting any that were refused, gets 429 for more and can still read. Each copy of the server counts for itself, and a new token or a restart begins the count again.

@@ -1,5 +1,5 @@
 #!/usr/bin/env python3
-"""Fills a file to each of its limits, and separates it. It takes about a minute and 2 GB of disk.
+"""Fills a file to each of its limits, and separates it. It takes a few minutes and 2 GB of disk.
 
 It needs the built program in PROGRAM, a free port in PORT and an empty database in DATABASE_URL.
 """
@@ -50,3 +50,7 @@ with server():
     with timed("a decision, and an upload to the new file"):
         call(PREPARER, "PUT", f"{joint}/items/{questions[0]['id']}/decision", {"owners": "first"})
         call(bo, "POST", f"{bos_file}/documents?title=Lease", b"a lease")
+    with timed("one client fills their own file"):
+        for _ in range(MAX_ITEMS - 1):
+            call(bo, "POST", f"{bos_file}/documents?title=Receipt", b"a receipt")
+        call(bo, "POST", f"{bos_file}/documents?title=Receipt", b"a receipt", expect=409)

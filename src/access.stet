@@ -1,12 +1,14 @@
 // Who is calling, and which rows they may reach. A statement has to take each table from one of
 // these functions, so a handler can't forget the rule.
 import error
+import settings
 import sql { Row }
 import uuid { Uuid }
 import server/auth
 import server/config
 import server/db { Tx }
 import server/http { MaybeStaff, SignedIn, Staff }
+import server/rate
 import server/row
 import server/tables
 import server/verbs
@@ -96,8 +98,19 @@ fn client_of(edit tx: Tx, caller: SignedIn<Text>) -> Client {
   Client { id: found.id, file }
 }
 
+pub data ClientLimits { writes_per_day: Int }
+
+// Even a write that adds nothing to the file can store an idempotency key for a day.
+fn count_write(caller: SignedIn<Text>, request: http.Request) {
+  if caller.role != Int(Role.client) or not request.may_write() { return }
+
+  n = settings.Given<ClientLimits>.get().writes_per_day
+  rate.enforce(rate.Rate { name: "client writes", n, per: 24h }, caller.id)
+}
+
 pub Client is verbs.Caller<Text> {
   checks = ["client"]
+  fn enter(by: SignedIn<Text>, request: http.Request) { count_write(by, request) }
   fn admit(take by: SignedIn<Text>, _given: (), edit tx: Tx) -> Client { client_of(edit tx, by) }
 }
 
@@ -105,6 +118,7 @@ data FilePath { file: Uuid }
 
 pub InFile is verbs.Caller<Text> {
   checks = ["in file"]
+  fn enter(by: MaybeStaff<Text>, request: http.Request) { count_write(by.caller, request) }
   fn admit(take by: MaybeStaff<Text>, given: FilePath, edit tx: Tx) -> InFile {
     if by.staff is not none { return load_file(edit tx, given.file, by.staff) }
 

@@ -6,7 +6,7 @@ import system
 import server/config
 import server/db { Db }
 import server/http
-import ./access { Role }
+import ./access { ClientLimits, Role }
 import ./clients
 import ./database
 import ./disputes
@@ -35,6 +35,11 @@ fn main() {
   preparers = config.tokens_from_env("PREPARER_TOKENS")
   http_config = http.Config { max_body: 65_536, staff_role: Int(Role.preparer) }
 
+  // The default lets a client fill their file in a day, even if they send everything twice.
+  limits = ClientLimits {
+    writes_per_day: settings.int("CLIENT_WRITES_PER_DAY", 1, i32.max_value()) else 20_000,
+  }
+
   // Check the settings first, since a migration can't be undone.
   http_config.validate(host)
 
@@ -47,7 +52,7 @@ fn main() {
   opened.migrate<database.Migrations>()
 
   cores.each(config.core_count(port), _ => {
-    with Db = opened {
+    with Db = opened, settings.Given = settings.give(limits) {
       http.serve(
         host,
         port,
