@@ -63,6 +63,14 @@ fn Decision.owners_for(self, kind: Kind) -> Owners {
     succeeds and some(result) == @owners
   }
 
+  claim if kind is :income | :document | :request and @shares is none and @owners == some(:both) {
+    succeeds and result == :both
+  }
+
+  claim if kind == :property and @owners is none and @shares is some(shares) {
+    succeeds == (shares.owners() is not none)
+  }
+
   if kind == :property {
     (none, some(shares)) =
       (@owners, @shares) else fail error.bad_request("give only the property's shares")

@@ -66,9 +66,20 @@ spec fn is_owed_by(item: Facts, side: Side) -> Bool {
     and (item.owners, side) is (:both, _) | (:first, :first) | (:second, :second)
 }
 
+// The claims below use this to carry what's proved of `place` over to the ids that are saved.
+spec fn placed(item: Facts) -> Placement { sorting.place(item.kind, item.owners, item.is_disputed) }
+
 fn Facts.placement(self) -> Placement { sorting.place(@kind, @owners, @is_disputed) }
 
 fn ids_to_file(items: [Facts], side: Side) -> List<Uuid> {
+  claim every item in items {
+    if includes(placed(item).holders, side) { result.has(item.id) }
+  }
+
+  claim every id in result {
+    any item in items { item.id == id and includes(placed(item).holders, side) }
+  }
+
   // A client gets each request that they owe, and no other.
   claim every item in items {
     if is_owed_by(item, side) { result.has(item.id) }
@@ -84,6 +95,14 @@ fn ids_to_file(items: [Facts], side: Side) -> List<Uuid> {
 }
 
 fn ids_to_unfile(items: [Facts], side: Side) -> List<Uuid> {
+  claim every item in items {
+    if not includes(placed(item).holders, side) { result.has(item.id) }
+  }
+
+  claim every id in result {
+    any item in items { item.id == id and not includes(placed(item).holders, side) }
+  }
+
   // A client loses each request that they don't owe, and none that they do.
   claim every item in items {
     if item.kind == :request and not is_owed_by(item, side) { result.has(item.id) }
@@ -97,6 +116,14 @@ fn ids_to_unfile(items: [Facts], side: Side) -> List<Uuid> {
 }
 
 fn ids_to_ask_about(items: [Facts], question: Question) -> List<Uuid> {
+  claim every item in items {
+    if placed(item).question == some(question) { result.has(item.id) }
+  }
+
+  claim every id in result {
+    any item in items { item.id == id and placed(item).question == some(question) }
+  }
+
   items.filter(item => item.placement().question == question).map(item => item.id)
 }
 

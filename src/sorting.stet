@@ -51,9 +51,16 @@ pub fn place(kind: Kind, owners: Owners, is_disputed: Bool) -> Placement {
   claim if kind != :joint_return and owners == :first { not to_second }
   claim if kind != :joint_return and owners == :second { not to_first }
 
+  // A dispute takes no document from a named owner, and leaves an income source with neither.
+  claim if kind == :document {
+    result.holders == if owners == :nobody { :both } else { owners }
+  }
+
+  claim if kind == :income and result.question is not none { not to_first and not to_second }
+
   // A dependent is never with both clients, and a disputed one is with neither.
   claim if kind == :dependent { not (to_first and to_second) }
-  claim if kind == :dependent and (is_disputed or owners == :both) {
+  claim if kind == :dependent and (is_disputed or owners is :both | :nobody) {
     not to_first and not to_second
   }
 
