@@ -4,13 +4,6 @@
 - **When are two entries the same dependent?** Here never, since a dependent has only a title. If the preparer enters Sam once for Ann and once for Bo, each gets a Sam and nobody is asked. A disputed Sam can also be entered again in a client's own file. So enter each dependent once, with `both` if both claim them. The alternative is to require a tax number, and refuse a second entry that has it.
 - **May a client mark an upload as a joint return?** Here they may, and nobody can dispute or unmark it. So before the separation, Bo can put any paper in Ann's future file for good. The alternative is that only a preparer marks one.
 - **Should an answer take the owners of its request?** Here it doesn't. If Ann answers a request for her W-2 in the joint file, and leaves out `owners`, Bo keeps that paper too until the preparer decides.
-- **Can contact details be trusted after the separation?** Here they're carried over. If Bo knew Ann's token, he could have put his own email in her details, so the preparer shouldn't send her new token there without checking. The alternative is to clear them at the separation.
-- **What counts as disputed?** SPEC.md doesn't say. Here it's an item that either client or the preparer has marked as disputed, an item that names no owner, or a dependent who names both clients.
-- **Who has a disputed document until the preparer decides?** It can't be with neither, so it stays with its named owners, or with both if it names none. Both could already read it in the joint file.
-- **What about a past joint return that turns up after the separation?** Sharing it would break rule 2, so the service doesn't. The preparer can upload it to each client's file as a document.
-- **How does a client sign in?** With a token that the preparer hands them. A couple may know each other's tokens, so separating ends both, and the preparer hands out new ones.
-- **May anything be deleted?** Nothing can be, given rule 1. So there's no way to take back a document that a preparer uploads to the wrong client's own file.
-- **Does a decision reopen a request?** No. If the preparer closes Ann's copy of a shared request, and later decides that it's hers alone, Bo's copy goes and hers stays closed. Nobody then owes it until the preparer reopens hers. Here that counts as closed under rule 6, and not as dropped.
 
 ## Rules that must always hold
 1. No document is lost: at least one of us can always open it.
@@ -23,13 +16,18 @@
 
 ## Other rules
 - Until they separate, both clients see all of the joint file's items, and owe all of its open requests. Neither is ever shown the other's email, phone or address.
-- While the preparer decides, a property keeps its recorded shares. An income source or a request is in neither file, like a dependent.
+- An item counts as disputed if either client or the preparer has marked it so, if it names no owner, or if it's a dependent who names both clients.
+- While the preparer decides, a document stays with its named owners, or with both clients if it names none. A property keeps its recorded shares. An income source or a request is in neither file, like a dependent.
 - A request that both owe becomes one for each. An answer from one client doesn't close the other's, or show in their file.
 - Requests that were closed before the separation stay in the joint file, which only preparers can then read. They can't be disputed or decided.
 - After the separation only a preparer can raise a dispute. A preparer can decide about any of the joint file's items but a joint return, before or after it, and can decide again.
 - A client who has closed a request keeps it as closed, whatever is decided about it later. The preparer can reopen it only while it names that client and isn't disputed, and otherwise gets 409 `not_owed`.
+- A decision doesn't reopen a request. If it goes to a client whose copy is closed, nobody owes it until the preparer reopens that copy. Under rule 6 it's closed, and not dropped.
 - A client's own file shows only their `share` of a property. It doesn't show an item's owners, or that it's disputed.
 - What's added to a client's own file is theirs, and its `owners` may be left out.
-- Every preparer can reach every file. A client's token lasts until it's replaced or the couple separates.
+- A joint return that turns up after the separation isn't shared. The preparer can upload it to each client's own file as a document.
+- Nothing is deleted, not even a document that was uploaded to the wrong client's own file.
+- Every preparer can reach every file.
+- A client signs in with a token that the preparer hands them. It lasts until it's replaced or the couple separates.
 - A document has from 1 byte to 20 MiB, and a title or a name up to 200 characters. Up to 10,000 items and 1 GiB can be added to a file, not counting what it got from the joint file.
 - A client who has sent their limit of writes in the last 24 hours, counting any that were refused, gets 429 for more and can still read. Each copy of the server counts for itself, and a new token or a restart begins the count again.
