@@ -9,6 +9,7 @@ import ./database
 import ./main
 
 const preparer_token: Str = "the-token-of-the-preparer"
+const colleague_token: Str = "the-token-of-their-colleague"
 
 pub fn with_server(scene: fn()) { with_old_database(database.Migrations.steps.size, [], scene) }
 
@@ -24,7 +25,7 @@ pub fn with_setting(setting: Str, scene: fn()) {
 }
 
 fn run_server(migrations: Int, inserts: [Sql], take settings: List<Text>, scene: fn()) {
-  settings.push("PREPARER_TOKENS=pat:{preparer_token}")
+  settings.push("PREPARER_TOKENS=pat:{preparer_token},cal:{colleague_token}")
   test_db.run(
     main.main,
     database.Migrations.steps[..migrations],
@@ -49,6 +50,9 @@ pub fn with_token(name: Str, token: Str) -> TestClient {
 
 pub fn preparer() -> TestClient { with_token("pat", preparer_token) }
 
+// A second preparer.
+pub fn colleague() -> TestClient { with_token("cal", colleague_token) }
+
 // A client who is signed in. `file` is the path of the file that they were in then.
 pub data Person { id: Text, file: Text, browser: TestClient }
 
@@ -66,10 +70,14 @@ pub fn couple() -> (Person, Person) {
   )
 }
 
+pub fn try_add_named(by: TestClient, file: Str, kind: Str, title: Str, owners: Str) -> Reply {
+  body = json.object().put("kind", kind).put("title", title).put("owners", owners).finish()
+  by.post("{file}/items", body)
+}
+
 // The preparer adds an income source, a dependent or a request. This returns its id.
 pub fn add_named(file: Str, kind: Str, title: Str, owners: Str) -> Text {
-  body = json.object().put("kind", kind).put("title", title).put("owners", owners).finish()
-  preparer().post("{file}/items", body).text_at("id")
+  try_add_named(preparer(), file, kind, title, owners).text_at("id")
 }
 
 pub fn add_property(file: Str, title: Str, shares: Str) -> Text {
