@@ -5,7 +5,7 @@ import keys { FakeKeys }
 import server/scenarios { TestClient }
 import ./practice {
   Person, add_named, add_property, couple, signed_in, try_separate, try_set_closed, try_decide,
-  try_dispute, preparer, with_server,
+  try_dispute, preparer, try_add_named, with_server,
 }
 
 with scenarios
@@ -21,6 +21,20 @@ table Who | alone: Names {
 type Thing = income | property | dependent | document | joint_return | request
 
 type File = joint | own(Who)
+
+// Two of these are the same title just when they have the same `child`.
+table Spelling   | child: Int | title: Str {
+  plain          | 1          | "José Lee"
+  other_case     | 1          | "jOSÉ lEE"
+  padded         | 1          | "  José Lee "
+  spread         | 1          | "José   Lee"
+  pasted         | 1          | "JOSE\u{301}\u{a0}Lee\t"
+  unaccented     | 2          | "Jose Lee"
+  joined         | 3          | "JoséLee"
+  longer         | 4          | "José Lee Jr"
+  greek          | 5          | "Νίκος"
+  greek_capitals | 5          | "ΝΊΚΟΣ"
+}
 
 // `is_new` means that it was added after the separation. `closed` has each file where a request is
 // closed, with the id of the paper if one closed it.
@@ -116,6 +130,23 @@ fn Model.add(edit self, who: Who, thing: Thing, wanted: Names) {
   @items.push(Item { id, title, thing, names, is_new: @is_separated })
 }
 
+// The preparer adds a dependent, or else an income source, whose title may have been used before.
+fn Model.enter(edit self, who: Who, is_dependent: Bool, spelling: Spelling, wanted: Names) {
+  thing: Thing = if is_dependent { :dependent } else { :income }
+  names = if @is_separated { who.alone } else { wanted }
+  is_taken = Spelling.all.any(same => {
+    same.child == spelling.child
+      and @items.any(item => item.thing == :dependent and item.title == same.title)
+  })
+
+  title = spelling.title
+  reply = try_add_named(preparer(), @person(who).file, thing.name, title, names.name)
+  expect reply.status() == if is_dependent and is_taken { 409 } else { 201 }
+  if reply.status() != 201 { return }
+
+  @items.push(Item { id: reply.text_at("id"), title, thing, names, is_new: @is_separated })
+}
+
 // The status for a dispute or a decision, if the item can't have one.
 fn Item.refusal(self) -> Int? {
   if @is_new { return 404 }
@@ -186,11 +217,16 @@ fn Model.act(edit self, at: Int, action: Action) {
 
 // A number picks one of the items so far. The first is a request that both clients owe, and it has
 // a step of its own so that several actions often meet there.
-type Step = add(Who, Thing, Names) | on_any(u8, Action) | on_first(Action)
+type Step =
+  | add(Who, Thing, Names)
+  | enter(Who, Bool, Spelling, Names)
+  | on_any(u8, Action)
+  | on_first(Action)
 
 fn Model.take_step(edit self, step: Step) {
   match step {
     :add(who, thing, names) => @add(who, thing, names)
+    :enter(who, is_dependent, spelling, names) => @enter(who, is_dependent, spelling, names)
     :on_any(pick, action) => @act(Int(pick) % @items.size, action)
     :on_first(action) => @act(0, action)
   }
@@ -256,10 +292,10 @@ fn expect_list(browser: TestClient, path: Str, expected: [Fields]) {
     fields
   })
 
-  expect by_title(shown) == by_title(expected)
+  expect by_id(shown) == by_id(expected)
 }
 
-fn by_title(items: [Fields]) -> List<Fields> { items.sorted_by(item => item.get("title") else "") }
+fn by_id(items: [Fields]) -> List<Fields> { items.sorted_by(item => item.get("id") else "") }
 
 fn Model.expect_items(self, browser: TestClient, path: Str, file: File) {
   held = @items.filter(item => item.is_in(file))
@@ -335,6 +371,27 @@ test "the server agrees with the model after any steps" (
 ) {
   set_time_limit(120s)
   with_server(() => play(start, early, late))
+}
+
+test "the server agrees with the model on a dependent's title, however it's spelled" {
+  var spellings: List<Spelling> = [each(Spelling.all)]
+  spellings.extend(Spelling.all)
+  steps = spellings.map(spelling => Step.enter(:ann, true, spelling, :first))
+  with_server(() => play([], steps, []))
+}
+
+test "the server agrees with the model on a dependent's title, wherever it was first used" {
+  set_time_limit(120s)
+  (was_dependent, names) = (each(true, false), each(Names.all))
+  steps: List<Step> = [
+    :enter(if names == :second { :bo } else { :ann }, was_dependent, :plain, names),
+    :enter(:ann, true, :other_case, :first),
+    :enter(:bo, true, :spread, :second),
+    :enter(:bo, false, :plain, :second),
+  ]
+
+  separates_at = each(0..3)
+  with_server(() => play([], steps[..separates_at], steps[separates_at..]))
 }
 
 // Each client's copy of a request is left open, answered, or closed by the preparer.
