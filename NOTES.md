@@ -1,7 +1,6 @@
 # Notes
 
 ## Open questions
-- **When are two entries the same dependent?** Here never, since a dependent has only a title. If the preparer enters Sam once for Ann and once for Bo, each gets a Sam and nobody is asked. A disputed Sam can also be entered again in a client's own file. So enter each dependent once, with `both` if both claim them. The alternative is to require a tax number, and refuse a second entry that has it.
 - **May a client mark an upload as a joint return?** Here they may, and nobody can dispute or unmark it. So before the separation, Bo can put any paper in Ann's future file for good. The alternative is that only a preparer marks one.
 - **Should an answer take the owners of its request?** Here it doesn't. If Ann answers a request for her W-2 in the joint file, and leaves out `owners`, Bo keeps that paper too until the preparer decides.
 
@@ -13,11 +12,14 @@
 5. We both keep our past joint returns.
 6. Once we've separated, my list shows what I still owe, and nothing else. No open request is dropped: one of us owes it, or the preparer is asked who does.
 7. Our file is separated once and completely, or not at all. Neither of us can stop that by writing to it.
+8. We never get a second dependent with the same title, in any of our three files, even when two preparers add one at the same moment.
 
 ## Other rules
 - Until they separate, both clients see all of the joint file's items, and owe all of its open requests. Neither is ever shown the other's email, phone or address.
 - An item counts as disputed if either client or the preparer has marked it so, if it names no owner, or if it's a dependent who names both clients.
 - While the preparer decides, a document stays with its named owners, or with both clients if it names none. A property keeps its recorded shares. An income source or a request is in neither file, like a dependent.
+- In comparing dependents' titles, any whitespace is a space, and an accented letter is the same whether it's typed as one character or two. Case follows Unicode's default rules, so "ß" matches "SS", and Turkish "ı" doesn't match "I".
+- Duplicate dependents that a file already holds stay, and each is sorted by its own owners.
 - A request that both owe becomes one for each. An answer from one client doesn't close the other's, or show in their file.
 - Requests that were closed before the separation stay in the joint file, which only preparers can then read. They can't be disputed or decided.
 - After the separation only a preparer can raise a dispute. A preparer can decide about any of the joint file's items but a joint return, before or after it, and can decide again.

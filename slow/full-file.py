@@ -34,8 +34,8 @@ with server():
 
     added = [SAMPLES[i % 3] for i in range(MAX_ITEMS - 1064)]
     with timed("the other items"):
-        for item in added:
-            call(PREPARER, "POST", f"{joint}/items", item)
+        for i, item in enumerate(added):
+            call(PREPARER, "POST", f"{joint}/items", {**item, "title": f"{TITLE[4:]}{i:04}"})
         call(PREPARER, "POST", f"{joint}/items", SAMPLES[0], expect=409)
 
     requests, dependents = added.count(SAMPLES[0]), added.count(SAMPLES[1])

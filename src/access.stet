@@ -56,7 +56,7 @@ fn is_writing(edit tx: Tx) -> Bool {
 }
 
 // A file's writes take turns, so what one has read stays true until it commits. Locks are taken in
-// this order: a joint file, its own files, and then clients.
+// this order: a joint file, its own files, clients, and then the couple's dependents.
 fn load_file(edit tx: Tx, id: Uuid, staff: Preparer?) -> InFile {
   is_locked = is_writing(edit tx)
   file = error.found(
@@ -235,4 +235,19 @@ pub fn InFile.contents(self) -> sql.Rows<Contents> {
 
 pub fn InFile.contents_added(self) -> sql.Writable<Contents, sql.Everyone> {
   Contents.rows().restrict_to("item_id in (select item.id from {@items_added()})")
+}
+
+// Returns the titles of the couple's dependents in all three of their files, so it's only for a
+// preparer. Another call for that couple waits until this transaction ends.
+pub fn PreparerInFile.lock_dependents(self, edit tx: Tx) -> List<Text> {
+  // The two own files have separate locks, and it's too late to take the joint file's.
+  joint_id = @file.joint_id else @file.id
+  lock_name = "dependents of {joint_id}"
+  tx.execute("select pg_advisory_xact_lock(hashtextextended({lock_name}, 0))")
+
+  files = Files.rows().where("id = {joint_id} or joint_id = {joint_id}")
+  tx.all<Text>("""
+    select title from {Items.rows()}
+    where kind = 'dependent' and file_id in (select file.id from {files})
+    """)
 }

@@ -1,6 +1,7 @@
 // The routes that add a file's items and list them.
 import error
 import json { Json }
+import unicode
 import uuid { Uuid }
 import server/db { Page, Tx }
 import server/http { Created }
@@ -13,7 +14,11 @@ import ./sorting { Kind }
 import ./stage { Stage }
 
 pub fn add_routes(edit router: http.Router<Text>) {
-  router.change("POST /files/:file/items", add_item)
+  // A new dependent's title may be compared with those of three full files.
+  router.with(http.Options { cpu: 2s }, group => {
+    group.change("POST /files/:file/items", add_item)
+  })
+
   router.query("GET /files/:file/items", list_items)
 }
 
@@ -62,6 +67,7 @@ pub fn add(
   owners = file.stage.owners_of_new_item(named)
   count = row.required(tx.one<Int>("select count(*) from {file.items_added()}"))
   if count >= max_items_per_file { fail error.conflict("this file has too many items") }
+  if kind == :dependent { check_dependent_is_new(edit tx, file.as_preparer(), title) }
 
   id = row.required(tx.execute_one<Uuid>("""
     insert into {file.items_added()}
@@ -72,6 +78,21 @@ pub fn add(
   tx.execute("insert into {file.filings()} (file_id, item_id) values ({file.id}, {id})")
   id
 }
+
+// This isn't left to a unique index, since older files may hold duplicates, and whether Postgres
+// knows the case of an accented letter depends on its locale.
+fn check_dependent_is_new(edit tx: Tx, preparer: PreparerInFile, title: Str) {
+  key = title_key(title)
+  if preparer.lock_dependents(edit tx).any(taken => title_key(taken) == key) {
+    fail error.conflict(
+      "this couple already has that dependent, so use a different title for a different person",
+      code: "duplicate_dependent",
+    )
+  }
+}
+
+// Titles that differ only in case or spacing have the same key.
+fn title_key(title: Str) -> Text { unicode.name_key(unicode.words(title).join(" ")) }
 
 // ## Listing
 

@@ -3,7 +3,7 @@ import tasks
 import server/scenarios { Reply }
 import ./practice {
   add_named, add_property, colleague, couple, preparer, separated, titles_at, try_add_named,
-  try_decide, with_server,
+  try_decide, outcome, with_server,
 }
 
 with scenarios
@@ -107,5 +107,34 @@ test "a dependent's title goes to one of two preparers who add it to each own fi
     )
 
     expect (hers, ann.titles(), his, bo.titles()) is (201, "Kim", 409, "") | (409, "", 201, "Kim")
+  })
+}
+
+test "a dependent's title doesn't stop a retry of the request that added it" {
+  with_server(() => {
+    (ann, _) = couple()
+    pat = preparer().with_header("idempotency-key", "k")
+    id = try_add_named(pat, ann.file, "dependent", "Sam", "first").text_at("id")
+    expect try_add_named(pat, ann.file, "dependent", "Sam", "first").text_at("id") == id
+  })
+}
+
+test "a file that already has a dependent's title twice goes on working" {
+  with_server(() => {
+    (wife, husband) = couple()
+    sam = add_named(wife.file, "dependent", "Sam", "both")
+    duplicated = outcome("""
+      with added as (
+        insert into item (file_id, kind, title, owners, first_share, second_share, others_share)
+        select id, 'dependent', 'Sam', 'second', 0, 0, 0 from file returning file_id, id)
+      insert into filing (file_id, item_id) select * from added
+      """)
+    expect duplicated == "saved"
+
+    (ann, bo) = separated(wife, husband)
+    expect try_decide(wife.file, sam, `{"owners":"first"}`) == 204
+    expect try_dependent(bo.file, "Kim").status() == 201
+    expect_duplicate(try_dependent(bo.file, "SAM"))
+    expect ann.titles() == "Sam" and bo.titles() == "Kim, Sam"
   })
 }
