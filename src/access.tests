@@ -58,7 +58,7 @@ test "neither client can tell that anything was added to the other's file" {
     deed = add_named(wife.file, "request", "Deed", "both")
     statement = add_named(wife.file, "request", "Statement", "both")
     _ = add_property(wife.file, "House", `{"first":50,"second":50}`)
-    _ = wife.upload("Return", "&is_joint_return=true")
+    _ = wife.via_preparer().upload("Return", "&is_joint_return=true")
     (mover, other) = mover_and_other(wife, husband, is_ann_moving)
 
     _ = worlds.secretly(

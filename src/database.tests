@@ -28,7 +28,7 @@ fn file_with(title: Str, side: Str) -> Text {
 test "the database refuses to lose a document" {
   with_server(() => {
     (ann, bo) = couple()
-    _ = (ann.upload("Deed"), ann.upload("Return", "&is_joint_return=true"))
+    _ = (ann.upload("Deed"), ann.via_preparer().upload("Return", "&is_joint_return=true"))
     _ = ann.upload("Lease", "&owners=both")
     _ = separated(ann, bo)
     expect unfile("Deed", "first") == "saved"

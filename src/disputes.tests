@@ -54,7 +54,7 @@ test "a disputed document stays within reach, and a joint return can't be taken 
     (wife, husband) = couple()
     joint = wife.file
     (w2, receipt) = (wife.upload("W-2", "&owners=first"), wife.upload("Receipt"))
-    past = wife.upload("Return", "&is_joint_return=true")
+    past = wife.via_preparer().upload("Return", "&is_joint_return=true")
     expect try_dispute(husband.browser, joint, w2) == 204
 
     (ann, bo) = separated(wife, husband)

@@ -123,7 +123,7 @@ fn Model.add(edit self, who: Who, thing: Thing, wanted: Names) {
   id = match thing {
     :property => add_property(by.file, title, shares_of(names))
     :document => by.upload(title, "&owners={names.name}")
-    :joint_return => by.upload(title, "&is_joint_return=true")
+    :joint_return => by.via_preparer().upload(title, "&is_joint_return=true")
     :income | :dependent | :request => add_named(by.file, thing.name, title, names.name)
   }
 

@@ -106,6 +106,9 @@ pub fn Person.upload(self, title: Str, query: Str = "") -> Text {
   @try_upload(title, query).text_at("id")
 }
 
+// The preparer, working in this client's file.
+pub fn Person.via_preparer(self) -> Person { Person { ..self, browser: preparer() } }
+
 pub fn Person.download(self, id: Str) -> Reply { @browser.get("{@file}/documents/{id}") }
 
 pub fn Person.owed(self) -> Text { titles_at(@browser, "/me/owed") }

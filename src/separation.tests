@@ -20,7 +20,7 @@ test "each item goes to its named owners, and a joint return to both" {
     _ = add_property(wife.file, "House", `{"first":60,"second":30,"others":10}`)
     _ = add_property(wife.file, "Cabin", `{"second":100}`)
     (w2, receipt) = (wife.upload("W-2", "&owners=first"), wife.upload("Receipt"))
-    past = wife.upload("2025 return", "&is_joint_return=true&owners=first")
+    past = wife.via_preparer().upload("2025 return", "&is_joint_return=true&owners=first")
 
     (ann, bo) = separated(wife, husband)
     expect ann.titles() == "2025 return, House, Interest, Receipt, Salary, W-2"

@@ -8,8 +8,8 @@ from serving import PREPARER, call, open_file, server, sign_in, timed, whole_lis
 
 def separate_a_couple(document):
     opened = open_file()
-    token, joint = sign_in(opened["first_client_id"])
-    shared = call(token, "POST", f"{joint}/documents?title=Return&is_joint_return=true", document)
+    _, joint = sign_in(opened["first_client_id"])
+    shared = call(PREPARER, "POST", f"{joint}/documents?title=Return&is_joint_return=true", document)
     sam = call(PREPARER, "POST", f"{joint}/items", {"kind": "dependent", "title": "Sam", "owners": "both"})
     deed = call(PREPARER, "POST", f"{joint}/items", {"kind": "request", "title": "Deed", "owners": "both"})
     assert call(PREPARER, "POST", f"{joint}/separation")["questions"] == 1
