@@ -1,6 +1,6 @@
 import keys { FakeKeys }
 import server/scenarios
-import ./practice { add_named, couple, preparer, with_server }
+import ./practice { add_named, couple, preparer, separated, with_server }
 
 with scenarios
 with Keys, KeyChecks = FakeKeys.with_keys([("DATABASE_URL", "".bytes)])
@@ -43,5 +43,19 @@ test "a document with an odd title can still be opened" {
     for title in ["a\r\nset-cookie: b", `../"é"\`, "📄".repeat(200)] {
       expect ann.download(ann.upload(title)).body == "the pages of {title}"
     }
+  })
+}
+
+test "only a preparer uploads a joint return" {
+  with_server(() => {
+    (wife, husband) = couple()
+    expect husband.try_upload("Return", "&is_joint_return=true").status() == 403
+    expect wife.titles() == ""
+    id = husband.via_preparer().upload("Return", "&is_joint_return=true")
+
+    (ann, bo) = separated(wife, husband)
+    expect ann.download(id).status() == 200 and bo.download(id).status() == 200
+    expect bo.try_upload("Another", "&is_joint_return=true").status() == 403
+    expect bo.titles() == "Return"
   })
 }
