@@ -138,6 +138,8 @@ pub PreparerInFile is verbs.Caller<Text> {
   }
 }
 
+pub fn InFile.is_preparer(self) -> Bool { @staff is not none }
+
 pub fn InFile.as_preparer(self) -> PreparerInFile {
   PreparerInFile { staff: @staff else fail error.forbidden(), file: self }
 }

@@ -64,6 +64,9 @@ pub fn add(
   named: Owners,
   shares: Shares = Shares {},
 ) -> Uuid {
+  // A joint return goes to both clients for good, so neither may add one.
+  proved require kind != :joint_return or file.is_preparer()
+
   owners = file.stage.owners_of_new_item(named)
   count = row.required(tx.one<Int>("select count(*) from {file.items_added()}"))
   if count >= max_items_per_file { fail error.conflict("this file has too many items") }
