@@ -1,7 +1,6 @@
 # Notes
 
 ## Open questions
-- **May a client mark an upload as a joint return?** Here they may, and nobody can dispute or unmark it. So before the separation, Bo can put any paper in Ann's future file for good. The alternative is that only a preparer marks one.
 - **Should an answer take the owners of its request?** Here it doesn't. If Ann answers a request for her W-2 in the joint file, and leaves out `owners`, Bo keeps that paper too until the preparer decides.
 
 ## Rules that must always hold
@@ -13,6 +12,7 @@
 6. Once we've separated, my list shows what I still owe, and nothing else. No open request is dropped: one of us owes it, or the preparer is asked who does.
 7. Our file is separated once and completely, or not at all. Neither of us can stop that by writing to it.
 8. We never get a second dependent with the same title, in any of our three files, even when two preparers add one at the same moment.
+9. Nothing that my partner uploads becomes a joint return.
 
 ## Other rules
 - Until they separate, both clients see all of the joint file's items, and owe all of its open requests. Neither is ever shown the other's email, phone or address.
@@ -27,6 +27,7 @@
 - A decision doesn't reopen a request. If it goes to a client whose copy is closed, nobody owes it until the preparer reopens that copy. Under rule 6 it's closed, and not dropped.
 - A client's own file shows only their `share` of a property. It doesn't show an item's owners, or that it's disputed.
 - What's added to a client's own file is theirs, and its `owners` may be left out.
+- A joint return that's already saved stays one, whoever uploaded it.
 - A joint return that turns up after the separation isn't shared. The preparer can upload it to each client's own file as a document.
 - Nothing is deleted, not even a document that was uploaded to the wrong client's own file.
 - Every preparer can reach every file.

@@ -29,6 +29,10 @@ data Label is http.Query {
 }
 
 fn upload(file: InFile, edit tx: Tx, label: Label, body: http.Body) -> Created<Added> {
+  if label.is_joint_return and not file.is_preparer() {
+    fail error.forbidden("only a preparer may upload a joint return")
+  }
+
   if body.bytes.is_empty() { fail error.bad_request("the document is empty") }
 
   used = row.required(

@@ -77,10 +77,12 @@ test "a file is separated once, and then all that's new goes in one client's fil
     expect preparer().post("{wife.file}/items", job).status() == 409
     expect preparer().post("{wife.file}/documents?title=A", "a", :text).status() == 409
     expect preparer().put("{wife.file}/requests/{request}", `{"is_closed":true}`).status() == 409
-    for query in ["&owners=both", "&owners=second", "&is_joint_return=true"] {
+    for query in ["&owners=both", "&owners=second"] {
       expect ann.try_upload("Lease", query).status() == 400
     }
 
+    expect ann.try_upload("Lease", "&is_joint_return=true").status() == 403
+    expect ann.via_preparer().try_upload("Lease", "&is_joint_return=true").status() == 400
     expect preparer().post("{ann.file}/items", job).status() == 201
     _ = add_property(ann.file, "Flat", `{"first":50,"others":50}`)
     lease = ann.upload("Lease")
