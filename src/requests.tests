@@ -2,8 +2,8 @@ import keys { FakeKeys }
 import tasks
 import server/scenarios
 import ./practice {
-  add_named, couple, preparer, separated, signed_in, try_decide, try_separate, try_set_closed,
-  with_server,
+  Person, add_named, couple, open_questions, try_dispute, preparer, separated, signed_in,
+  try_decide, try_separate, try_set_closed, with_server,
 }
 
 with scenarios
@@ -111,5 +111,65 @@ test "a request that's reopened during a separation is owed, unless that was ref
 
     expect divided == 201
     expect (reopened, signed_in("ann", wife.id).owed()) is (204, "Deed") | (409, "")
+  })
+}
+
+// ## Whose an answer is
+
+// How the joint file lists an item, as in "first" or "first, disputed".
+fn listed_as(by: Person, id: Str) -> Text {
+  list = by.browser.get("{by.file}/items")
+  for i in 0..list.int_at("items.size") {
+    if list.text_at("items.{i}.id") != id { continue }
+    owners = list.text_at("items.{i}.owners")
+    return if list.json_at("items.{i}.is_disputed") == "true" {
+      "{owners}, disputed"
+    } else {
+      owners
+    }
+  }
+
+  "missing"
+}
+
+test "an answer that names no owner goes only to the client who was asked" {
+  with_server(() => {
+    (wife, husband) = couple()
+    request = add_named(wife.file, "request", "Bank statement", "first")
+    paper = wife.upload("Scan", "&answers={request}")
+    expect listed_as(wife, paper) == "first"
+
+    (ann, bo) = separated(wife, husband)
+    expect ann.download(paper).status() == 200 and bo.download(paper).status() == 404
+    expect open_questions() == ""
+  })
+}
+
+test "an answer that names only the client who wasn't asked is refused" {
+  with_server(() => {
+    (wife, husband) = couple()
+    request = add_named(wife.file, "request", "W-2", "first")
+    expect husband.try_upload("Scan", "&answers={request}&owners=second").status() == 400
+    expect wife.titles() == "W-2"
+
+    (ann, _) = separated(wife, husband)
+    expect ann.owed() == "W-2"
+  })
+}
+
+test "an answer that names both keeps them, and one to a disputed request is disputed" {
+  with_server(() => {
+    (wife, husband) = couple()
+    deed = add_named(wife.file, "request", "Deed", "first")
+    lease = add_named(wife.file, "request", "Lease", "first")
+    expect try_dispute(husband.browser, wife.file, deed) == 204
+    hers = wife.upload("Hers", "&answers={deed}")
+    theirs = wife.upload("Theirs", "&answers={lease}&owners=both")
+    expect listed_as(wife, hers) == "first, disputed" and listed_as(wife, theirs) == "both"
+
+    (ann, bo) = separated(wife, husband)
+    expect ann.titles() == "Hers, Theirs" and bo.titles() == "Theirs"
+    expect open_questions() == "Hers"
+    expect preparer().get("/questions").text_at("items.0.question") == "disputed"
   })
 }
