@@ -177,18 +177,44 @@ fn Model.decide(edit self, at: Int, names: Names) {
   }
 }
 
-fn Model.answer(edit self, at: Int, who: Who) {
-  (item, file, title) = (@items[at], @file_of(who), "answer {@items.size}")
-  reply = @person(who).try_upload(title, "&answers={item.id}")
-  has_request = item.thing == :request and item.is_in(file)
-  expect reply.status()
-    == if item.is_closed_in(file) { 409 } else if has_request { 201 } else { 404 }
+// How an answer is sent. If `names` is none, `owners` is left out.
+data Upload { names: Names? = none, is_by_preparer: Bool = false, is_joint_return: Bool = false }
+
+fn Upload.status(self, request: Item, file: File) -> Int {
+  named = @names else :nobody
+  if @is_joint_return and not @is_by_preparer { return 403 }
+  if file is :own(who) and (@is_joint_return or (named != :nobody and named != who.alone)) {
+    return 400
+  }
+
+  if request.thing != :request or not request.is_in(file) { return 404 }
+  if request.is_closed_in(file) { return 409 }
+  is_for_the_other = (request.names, named) is (:first, :second) | (:second, :first)
+  if is_for_the_other and not @is_joint_return { 400 } else { 201 }
+}
+
+// The answer is uploaded to the file that the client is in.
+fn Model.answer(edit self, at: Int, who: Who, upload: Upload = Upload {}) {
+  (request, file, title) = (@items[at], @file_of(who), "answer {@items.size}")
+  by = if upload.is_by_preparer { @person(who).via_preparer() } else { @person(who) }
+  owners = upload.names.map(names => "&owners={names.name}") else ""
+  reply =
+    by.try_upload(title, "&answers={request.id}&is_joint_return={upload.is_joint_return}{owners}")
+  expect reply.status() == upload.status(request, file)
   if reply.status() != 201 { return }
+
+  named = upload.names else :nobody
+  (thing, names, is_disputed) = if upload.is_joint_return {
+    (Thing.joint_return, Names.both, false)
+  } else if @is_separated {
+    (Thing.document, who.alone, false)
+  } else {
+    (Thing.document, if named == :nobody { request.names } else { named }, request.is_disputed)
+  }
 
   id = reply.text_at("id")
   @items[at].closed[file] = id
-  names = if @is_separated { who.alone } else { Names.nobody }
-  @items.push(Item { id, title, thing: :document, names, is_new: @is_separated })
+  @items.push(Item { id, title, thing, names, is_new: @is_separated, is_disputed })
 }
 
 // The preparer closes or reopens a request, in the file that the client is in.
@@ -203,13 +229,20 @@ fn Model.set_closed(edit self, at: Int, who: Who, is_closed: Bool) {
   if is_closed { @items[at].closed[file] = none } else { _ = @items[at].closed.swap_remove(file) }
 }
 
-type Action = dispute | decide(Names) | answer(Who) | close(Who) | reopen(Who)
+type Action =
+  | dispute
+  | decide(Names)
+  | answer(Who)
+  | answer_with(Who, Upload)
+  | close(Who)
+  | reopen(Who)
 
 fn Model.act(edit self, at: Int, action: Action) {
   match action {
     :dispute => @dispute(at)
     :decide(names) => @decide(at, names)
     :answer(who) => @answer(at, who)
+    :answer_with(who, upload) => @answer(at, who, upload)
     :close(who) => @set_closed(at, who, true)
     :reopen(who) => @set_closed(at, who, false)
   }
@@ -392,6 +425,39 @@ test "the server agrees with the model on a dependent's title, wherever it was f
 
   separates_at = each(0..3)
   with_server(() => play([], steps[..separates_at], steps[separates_at..]))
+}
+
+fn every_upload() -> List<Upload> {
+  var uploads = List<Upload>()
+  for is_by_preparer in [false, true] {
+    for is_joint_return in [false, true] {
+      uploads.push(Upload { is_by_preparer, is_joint_return })
+      for names in Names.all {
+        uploads.push(Upload { names, is_by_preparer, is_joint_return })
+      }
+    }
+  }
+
+  uploads
+}
+
+test "the server agrees with the model on every answer to every request" {
+  set_time_limit(5m)
+  (owners, is_disputed, is_late) = (each(Names.all), each(false, true), each(false, true))
+  uploads = every_upload()
+  with_server(() => {
+    var model = Model.open()
+    for at in 0..uploads.size {
+      model.add(:ann, :request, owners)
+      if is_disputed { model.dispute(at) }
+    }
+
+    if is_late { model.separate() }
+    for at, upload in uploads { model.answer(at, :bo, upload) }
+    if not is_late { model.separate() }
+    model.compare()
+    model.compare_documents()
+  })
 }
 
 // Each client's copy of a request is left open, answered, or closed by the preparer.
