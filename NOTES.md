@@ -1,7 +1,7 @@
 # Notes
 
 ## Open questions
-- **Should an answer take the owners of its request?** Here it doesn't. If Ann answers a request for her W-2 in the joint file, and leaves out `owners`, Bo keeps that paper too until the preparer decides.
+- **Should an answer be marked as disputed if its request only names no owner?** Such a request counts as disputed, but here only a mark is passed on. If the answer names no owner either, the preparer is still asked about it. If it names one, they aren't.
 
 ## Rules that must always hold
 1. No document is lost: at least one of us can always open it.
@@ -13,6 +13,7 @@
 7. Our file is separated once and completely, or not at all. Neither of us can stop that by writing to it.
 8. We never get a second dependent with the same title, in any of our three files, even when two preparers add one at the same moment.
 9. Nothing that my partner uploads becomes a joint return.
+10. Apart from a joint return, a paper that answers a request of mine alone, and names no owner, is mine alone until the preparer decides otherwise.
 
 ## Other rules
 - Until they separate, both clients see all of the joint file's items, and owe all of its open requests. Neither is ever shown the other's email, phone or address.
@@ -20,6 +21,8 @@
 - While the preparer decides, a document stays with its named owners, or with both clients if it names none. A property keeps its recorded shares. An income source or a request is in neither file, like a dependent.
 - In comparing dependents' titles, any whitespace is a space, and an accented letter is the same whether it's typed as one character or two. Case follows Unicode's default rules, so "ß" matches "SS", and Turkish "ı" doesn't match "I".
 - Duplicate dependents that a file already holds stay, and each is sorted by its own owners.
+- An answer takes its request's owners and mark once, as it's uploaded. A later dispute or decision about the request doesn't change a saved document.
+- A refused write adds no item and closes no request.
 - A request that both owe becomes one for each. An answer from one client doesn't close the other's, or show in their file.
 - Requests that were closed before the separation stay in the joint file, which only preparers can then read. They can't be disputed or decided.
 - After the separation only a preparer can raise a dispute. A preparer can decide about any of the joint file's items but a joint return, before or after it, and can decide again.

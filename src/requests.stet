@@ -5,9 +5,12 @@ import sql { Row }
 import uuid { Uuid }
 import server/db { Page, Tx }
 import server/http
+import server/row
 import server/verbs { Verbs }
 import ./access { Client, Filed, InFile, PreparerInFile }
 import ./items { Paging }
+import ./separation { Facts }
+import ./sorting
 
 pub fn add_routes(edit router: http.Router<Text>) {
   router.query("GET /me/owed", list_owed)
@@ -26,10 +29,53 @@ fn find_request(edit tx: Tx, file: InFile, id: Uuid) -> Filed {
   error.found(tx.find<Filed>(file.items().where("kind = 'request'"), id))
 }
 
-// Closes a request with a document that has just been uploaded.
+// Returns what a joint file's new paper becomes by answering the request.
+fn as_answer(paper: Facts, request: Filed) -> Facts {
+  spec is_filed_document = succeeds and paper.kind == :document
+
+  claim fails
+    == (paper.kind != :joint_return
+      and (request.owners, paper.owners) is (:first, :second) | (:second, :first))
+  claim if paper.kind == :joint_return { succeeds and result == paper }
+  claim if is_filed_document {
+    result.is_disputed == request.is_disputed
+      and result.owners == if paper.owners == :nobody { request.owners } else { paper.owners }
+  }
+
+  // At the separation, a client who was asked alone gets the paper, and the other only gets it if
+  // it names them both.
+  claim if is_filed_document and request.owners is :first | :second {
+    sorting.place(result.kind, result.owners, result.is_disputed).holders
+      == if paper.owners == :both { :both } else { request.owners }
+  }
+
+  // Answering a request doesn't keep a dispute from the preparer.
+  claim if is_filed_document and request.is_disputed {
+    sorting.place(result.kind, result.owners, result.is_disputed).question == some(:disputed)
+  }
+
+  if paper.kind == :joint_return { return paper }
+  owners = match (request.owners, paper.owners) {
+    (asked, :nobody) => asked
+    (:first, :second) | (:second, :first) =>
+      fail error.bad_request("an answer to one client's request can't be the other's alone")
+    (_, named) => named
+  }
+
+  Facts { ..paper, owners, is_disputed: request.is_disputed }
+}
+
+// Closes a request with a document that has just been uploaded. In a joint file, that also settles
+// whose the document is.
 pub fn answer(edit tx: Tx, file: InFile, id: Uuid, document_id: Uuid) {
-  if find_request(edit tx, file, id).is_closed {
+  request = find_request(edit tx, file, id)
+  if request.is_closed {
     fail error.conflict("that request is closed", code: "closed")
+  }
+
+  if file.stage == :joint {
+    paper = row.required(tx.find<Facts>(file.items_added(), document_id))
+    tx.save(file.items_added(), paper, as_answer(paper, request))
   }
 
   tx.must_change(
