@@ -173,3 +173,26 @@ test "an answer that names both keeps them, and one to a disputed request is dis
     expect preparer().get("/questions").text_at("items.0.question") == "disputed"
   })
 }
+
+test "an answer that races a dispute or a decision takes the request as it then is" {
+  is_dispute = each(true, false)
+  with_server(() => {
+    (ann, bo) = couple()
+    id = add_named(ann.file, "request", "Deed", "first")
+    (paper, status) = simulate(
+      only: [],
+      () => tasks.all(
+        () => ann.upload("Scan", "&answers={id}"),
+        () => if is_dispute {
+          try_dispute(bo.browser, bo.file, id)
+        } else {
+          try_decide(bo.file, id, `{"owners":"second"}`)
+        },
+      ),
+    )
+
+    expect (is_dispute, status, listed_as(ann, paper)) is (true, 204, "first, disputed")
+      | (false, 204, "second")
+      | (_, 409, "first")
+  })
+}
