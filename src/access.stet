@@ -239,17 +239,14 @@ pub fn InFile.contents_added(self) -> sql.Writable<Contents, sql.Everyone> {
   Contents.rows().restrict_to("item_id in (select item.id from {@items_added()})")
 }
 
-// Returns the titles of the couple's dependents in all three of their files, so it's only for a
-// preparer. Another call for that couple waits until this transaction ends.
-pub fn PreparerInFile.lock_dependents(self, edit tx: Tx) -> List<Text> {
+// Returns the couple's dependents in all three of their files, so it's only for a preparer. Another
+// call for that couple waits until this transaction ends.
+pub fn PreparerInFile.lock_dependents(self, edit tx: Tx) -> sql.Rows<Items> {
   // The two own files have separate locks, and it's too late to take the joint file's.
   joint_id = @file.joint_id else @file.id
   lock_name = "dependents of {joint_id}"
   tx.execute("select pg_advisory_xact_lock(hashtextextended({lock_name}, 0))")
 
   files = Files.rows().where("id = {joint_id} or joint_id = {joint_id}")
-  tx.all<Text>("""
-    select title from {Items.rows()}
-    where kind = 'dependent' and file_id in (select file.id from {files})
-    """)
+  Items.rows().where("kind = 'dependent' and file_id in (select file.id from {files})").read_only()
 }

@@ -1,6 +1,7 @@
 // The routes that add a file's items and list them.
 import error
 import json { Json }
+import sql { Row }
 import unicode
 import uuid { Uuid }
 import server/db { Page, Tx }
@@ -14,11 +15,7 @@ import ./sorting { Kind }
 import ./stage { Stage }
 
 pub fn add_routes(edit router: http.Router<Text>) {
-  // A new dependent's title may be compared with those of three full files.
-  router.with(http.Options { cpu: 2s }, group => {
-    group.change("POST /files/:file/items", add_item)
-  })
-
+  router.change("POST /files/:file/items", add_item)
   router.query("GET /files/:file/items", list_items)
 }
 
@@ -70,7 +67,12 @@ pub fn add(
   owners = file.stage.owners_of_new_item(named)
   count = row.required(tx.one<Int>("select count(*) from {file.items_added()}"))
   if count >= max_items_per_file { fail error.conflict("this file has too many items") }
-  if kind == :dependent { check_dependent_is_new(edit tx, file.as_preparer(), title) }
+  if kind == :dependent and has_dependent(edit tx, file.as_preparer(), title) {
+    fail error.conflict(
+      "this couple already has that dependent, so use a different title for a different person",
+      code: "duplicate_dependent",
+    )
+  }
 
   id = row.required(tx.execute_one<Uuid>("""
     insert into {file.items_added()}
@@ -82,15 +84,21 @@ pub fn add(
   id
 }
 
-// This isn't left to a unique index, since older files may hold duplicates, and whether Postgres
-// knows the case of an accented letter depends on its locale.
-fn check_dependent_is_new(edit tx: Tx, preparer: PreparerInFile, title: Str) {
+data Dependent is Row { id: Uuid, title: Text }
+
+// Whether the couple has a dependent of that title. This isn't left to a unique index, since older
+// files may hold duplicates, and what Postgres knows of accented letters depends on its locale.
+fn has_dependent(edit tx: Tx, preparer: PreparerInFile, title: Str) -> Bool {
   key = title_key(title)
-  if preparer.lock_dependents(edit tx).any(taken => title_key(taken) == key) {
-    fail error.conflict(
-      "this couple already has that dependent, so use a different title for a different person",
-      code: "duplicate_dependent",
-    )
+  dependents = preparer.lock_dependents(edit tx)
+
+  // Comparing three full files' titles at one go would hold up other requests for seconds.
+  var wanted = db.PageRequest { limit: 1000 }
+  loop {
+    page = tx.page<Dependent>(dependents, "id", wanted)
+    if page.items.any(dependent => title_key(dependent.title) == key) { return true }
+    if page.next is none { return false }
+    wanted.after = page.next
   }
 }
 

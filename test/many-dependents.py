@@ -1,0 +1,47 @@
+#!/usr/bin/env python3
+"""A second dependent of the same title is refused in real races, and among three full files."""
+from concurrent.futures import ThreadPoolExecutor
+
+from serving import PREPARER, call, open_file, send, server, sql, timed
+
+MAX_ITEMS = 10_000
+LONG_NAME = "ᾇ" * 190  # A letter with three accents is slow to compare.
+
+
+def separate(joint_id):
+    separated = call(PREPARER, "POST", f"/files/{joint_id}/separation")
+    return [separated["first_file_id"], separated["second_file_id"]]
+
+
+def add_dependent(file_id, title):
+    """Returns False if it's refused as a duplicate."""
+    status, reply = send(PREPARER, "POST", f"/files/{file_id}/items", {"kind": "dependent", "title": title})
+    assert status == 201 or (status == 409 and "duplicate_dependent" in str(reply)), (status, reply)
+    return status == 201
+
+
+def leave_room_for_one(file_id, name):
+    sql(f"""
+        with added as (
+          insert into item (file_id, kind, title, owners, first_share, second_share, others_share)
+          select id, 'dependent', '{name} ' || n, coalesce(side, 'both'), 0, 0, 0
+          from file, generate_series(1, {MAX_ITEMS - 1}) n where id = '{file_id}'
+          returning file_id, id)
+        insert into filing (file_id, item_id) select * from added""")
+
+
+with server():
+    with timed("50 races"), ThreadPoolExecutor(4) as pool:
+        for _ in range(50):
+            own_ids = separate(open_file()["id"])
+            assert sum(pool.map(add_dependent, own_ids * 2, ["Zoë", "ZOË", " zoë", "Zoë "])) == 1
+
+    joint_id = open_file()["id"]
+    leave_room_for_one(joint_id, f"{LONG_NAME} ours")
+    anns_id, bos_id = separate(joint_id)
+    leave_room_for_one(anns_id, f"{LONG_NAME} hers")
+    leave_room_for_one(bos_id, f"{LONG_NAME} his")
+    with timed("four titles among 30,000"):
+        for whose in ["OURS", "HERS", "HIS"]:
+            assert not add_dependent(bos_id, f"{LONG_NAME} {whose} {MAX_ITEMS - 1}")
+        assert add_dependent(bos_id, "Kim")
