@@ -100,7 +100,6 @@ fn set_up_couple(name: Str) -> Customer {
   _ = add_named(ann.file, "request", "{name}'s passport", "first")
   _ = add_named(ann.file, "request", "{name}'s W-2", "first")
   _ = ann.download(ann.upload("{name}'s scan", "&answers={request}"))
-  _ = ann.via_preparer().upload("{name}'s return", "&is_joint_return=true")
   _ = try_dispute(bo.browser, bo.file, add_named(ann.file, "dependent", "{name}'s child", "first"))
   salary = add_named(ann.file, "income", "{name}'s salary", "first")
   _ = try_decide(ann.file, salary, `{"owners":"both"}`)
