@@ -141,6 +141,8 @@ pub PreparerInFile is verbs.Caller<Text> {
 pub fn InFile.is_preparer(self) -> Bool { @staff is not none }
 
 pub fn InFile.as_preparer(self) -> PreparerInFile {
+  claim succeeds == @is_preparer()
+
   PreparerInFile { staff: @staff else fail error.forbidden(), file: self }
 }
 

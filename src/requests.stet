@@ -36,6 +36,7 @@ fn as_answer(paper: Facts, request: Filed) -> Facts {
   claim fails
     == (paper.kind != :joint_return
       and (request.owners, paper.owners) is (:first, :second) | (:second, :first))
+  claim if succeeds { result.id == paper.id and result.kind == paper.kind }
   claim if paper.kind == :joint_return { succeeds and result == paper }
   claim if is_filed_document {
     result.is_disputed == request.is_disputed
