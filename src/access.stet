@@ -166,7 +166,7 @@ pub type Items {}
 
 Items is tables.Shared {
   name = "item"
-  fixed = ["file_id", "kind", "title"]
+  fixed = ["file_id", "kind", "title", "is_from_preparer"]
 }
 
 pub type Filings {}

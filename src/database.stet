@@ -239,5 +239,11 @@ pub Migrations is db.Schema {
           or exists (select 1 from content where content.item_id = new.id)
         """,
     ),
+
+    // This is false for an item that an earlier build saved, whoever added it.
+    db.step(
+      "record_who_adds_items",
+      "alter table item add is_from_preparer boolean not null default false",
+    ),
   ]
 }

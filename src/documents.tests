@@ -1,5 +1,6 @@
 import keys { FakeKeys }
 import server/scenarios
+import server/test_db
 import ./practice { add_named, couple, preparer, separated, with_server }
 
 with scenarios
@@ -57,5 +58,15 @@ test "only a preparer uploads a joint return" {
     expect ann.download(id).status() == 200 and bo.download(id).status() == 200
     expect bo.try_upload("Another", "&is_joint_return=true").status() == 403
     expect bo.titles() == "Return"
+  })
+}
+
+test "a document is saved with whether a preparer uploaded it" {
+  with_server(() => {
+    (wife, husband) = couple()
+    (ann, _) = separated(wife, husband)
+    _ = ann.upload("Hers", "&is_from_preparer=true")
+    _ = ann.via_preparer().upload("Pat's")
+    expect test_db.rows("select title from item where is_from_preparer") == [["Pat's"]]
   })
 }

@@ -76,8 +76,9 @@ pub fn add(
 
   id = row.required(tx.execute_one<Uuid>("""
     insert into {file.items_added()}
-      (file_id, kind, title, owners, first_share, second_share, others_share)
-    values ({file.id}, {kind}, {title}, {owners}, {shares.first}, {shares.second}, {shares.others})
+      (file_id, kind, title, owners, first_share, second_share, others_share, is_from_preparer)
+    values ({file.id}, {kind}, {title}, {owners}, {shares.first}, {shares.second}, {shares.others},
+      {file.is_preparer()})
     returning id
     """))
   tx.execute("insert into {file.filings()} (file_id, item_id) values ({file.id}, {id})")
