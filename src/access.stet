@@ -138,6 +138,30 @@ pub PreparerInFile is verbs.Caller<Text> {
   }
 }
 
+// A preparer, with the client's own file that's in the path, and then their former partner's.
+pub check PreparerInBoth { pub readonly from: InFile, pub readonly to: InFile }
+
+pub PreparerInBoth is verbs.Caller<Text> {
+  checks = ["preparer"]
+  fn admit(take by: Preparer, given: FilePath, edit tx: Tx) -> PreparerInBoth {
+    joint_id = error.found(tx.find<FileRow>(Files.rows(), given.file)).joint_id
+      else fail error.conflict("this isn't a client's own file", code: "not_own")
+
+    other_id = row.required(
+      tx.one<Uuid>(
+        "select id from {Files.rows()} where joint_id = {joint_id} and id <> {given.file}"
+      )
+    )
+
+    // Whoever locks both own files has the joint file's lock first, so they can't deadlock.
+    _ = load_file(edit tx, joint_id, by)
+    PreparerInBoth {
+      from: load_file(edit tx, given.file, by),
+      to: load_file(edit tx, other_id, by),
+    }
+  }
+}
+
 pub fn InFile.is_preparer(self) -> Bool { @staff is not none }
 
 pub fn InFile.as_preparer(self) -> PreparerInFile {
@@ -166,7 +190,7 @@ pub type Items {}
 
 Items is tables.Shared {
   name = "item"
-  fixed = ["file_id", "kind", "title", "is_from_preparer"]
+  fixed = ["kind", "title", "is_from_preparer"]
 }
 
 pub type Filings {}
@@ -231,6 +255,11 @@ pub fn InFile.items(self) -> sql.Rows<Filed> {
 
 pub fn InFile.items_added(self) -> sql.Writable<Items, sql.Everyone> {
   Items.rows().restrict_to("file_id = {@id}")
+}
+
+// This is the only way to change an item's file.
+pub fn PreparerInBoth.items_to_move(self) -> sql.Writable<Items, sql.Everyone> {
+  Items.rows().restrict_to("file_id = {@from.id}", after_write: "file_id = {@to.id}")
 }
 
 pub fn InFile.contents(self) -> sql.Rows<Contents> {

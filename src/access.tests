@@ -118,6 +118,7 @@ fn set_up_couple(name: Str) -> Customer {
       "/questions",
       "POST /files/:file/items",
       "/files/:file/items/:id/decision",
+      "/files/:file/items/:id/move",
       "/files/:file/requests/:id",
       "/files/:file/separation",
     ],

@@ -37,8 +37,8 @@ pub Migrations is db.Schema {
           unique (file_id, side))
         """,
     ),
-    // An item is stored once, under the file that it was added to. A filing says that a file has
-    // it.
+    // An item is stored once, under the file that it was added or last moved to. A filing says that
+    // a file has it.
     db.step(
       "create_item",
       """

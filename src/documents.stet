@@ -34,11 +34,7 @@ fn upload(file: InFile, edit tx: Tx, label: Label, body: http.Body) -> Created<A
   }
 
   if body.bytes.is_empty() { fail error.bad_request("the document is empty") }
-
-  used = row.required(
-    tx.one<Int>("select coalesce(sum(octet_length(bytes)), 0) from {file.contents_added()}")
-  )
-  if used > max_bytes_per_file - body.bytes.size { fail error.conflict("this file is full") }
+  check_room(edit tx, file, body.bytes.size)
 
   (kind, owners) = if label.is_joint_return {
     (Kind.joint_return, Owners.both)
@@ -50,6 +46,20 @@ fn upload(file: InFile, edit tx: Tx, label: Label, body: http.Body) -> Created<A
   tx.execute("insert into {file.contents_added()} (item_id, bytes) values ({id}, {body.bytes})")
   if label.answers is some(request_id) { requests.answer(edit tx, file, request_id, id) }
   Created(Added { id })
+}
+
+// Fails unless the file can take that many more bytes.
+pub fn check_room(edit tx: Tx, file: InFile, size: Int) {
+  used = row.required(
+    tx.one<Int>("select coalesce(sum(octet_length(bytes)), 0) from {file.contents_added()}")
+  )
+  if used > max_bytes_per_file - size { fail error.conflict("this file is full") }
+}
+
+pub fn size_of(edit tx: Tx, file: InFile, id: Uuid) -> Int {
+  row.required(
+    tx.one<Int>("select octet_length(bytes) from {file.contents()} where item_id = {id}")
+  )
 }
 
 // It's always sent as a download, so that a browser can't run what one client left for another.

@@ -65,8 +65,7 @@ pub fn add(
   proved require kind != :joint_return or file.is_preparer()
 
   owners = file.stage.owners_of_new_item(named)
-  count = row.required(tx.one<Int>("select count(*) from {file.items_added()}"))
-  if count >= max_items_per_file { fail error.conflict("this file has too many items") }
+  check_room(edit tx, file)
   if kind == :dependent and has_dependent(edit tx, file.as_preparer(), title) {
     fail error.conflict(
       "this couple already has that dependent, so use a different title for a different person",
@@ -83,6 +82,12 @@ pub fn add(
     """))
   tx.execute("insert into {file.filings()} (file_id, item_id) values ({file.id}, {id})")
   id
+}
+
+// Fails unless the file can take one more item.
+pub fn check_room(edit tx: Tx, file: InFile) {
+  count = row.required(tx.one<Int>("select count(*) from {file.items_added()}"))
+  if count >= max_items_per_file { fail error.conflict("this file has too many items") }
 }
 
 data Dependent is Row { id: Uuid, title: Text }

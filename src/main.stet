@@ -13,6 +13,7 @@ import ./disputes
 import ./documents
 import ./files
 import ./items
+import ./moves
 import ./requests
 import ./separation
 
@@ -24,6 +25,7 @@ fn add_routes(edit router: http.Router<Text>) {
   requests.add_routes(edit router)
   separation.add_routes(edit router)
   disputes.add_routes(edit router)
+  moves.add_routes(edit router)
   router.health("/healthz", () => true)
 }
 

@@ -44,6 +44,9 @@ pub fn Shares.of(self, side: Side) -> Percent {
   }
 }
 
+// Gives each client the other's share.
+pub fn Shares.swapped(self) -> Shares { Shares { first: @second, second: @first, others: @others } }
+
 // Returns the clients who have a share, or none if these can't be the shares of a client's
 // property.
 pub fn Shares.owners(self) -> Owners? {

@@ -135,4 +135,6 @@ pub fn try_set_closed(file: Str, id: Str, is_closed: Bool) -> Int {
     .status()
 }
 
+pub fn try_move(file: Str, id: Str) -> Reply { preparer().post("{file}/items/{id}/move", `{}`) }
+
 pub fn open_questions() -> Text { titles_at(preparer(), "/questions") }

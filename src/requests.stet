@@ -84,6 +84,20 @@ pub fn answer(edit tx: Tx, file: InFile, id: Uuid, document_id: Uuid) {
   )
 }
 
+// If the document answers a request, this leaves the file as if that had never been answered.
+pub fn withdraw_answer(edit tx: Tx, file: InFile, document_id: Uuid) {
+  request =
+    tx.one<Filed>("select * from {file.items()} where answer_id = {document_id}") else return
+
+  // It's reopened even if it then leaves, since the database keeps any request that's closed.
+  tx.must_change(
+    "update {file.filings()} set is_closed = false, answer_id = null where item_id = {request.id}"
+  )
+  if not file.stage.owes(request.owners, request.is_disputed) {
+    tx.must_change("delete from {file.filings()} where item_id = {request.id}")
+  }
+}
+
 data Wanted is Json { is_closed: Bool }
 
 // The preparer closes a request that's no longer needed, or reopens one that got the wrong paper.

@@ -36,6 +36,15 @@ pub fn Stage.owners_of_new_item(self, named: Owners) -> Owners {
   alone
 }
 
+// Whether such a request belongs on this file's list of what's owed, while it has no answer.
+pub fn Stage.owes(self, owners: Owners, is_disputed: Bool) -> Bool {
+  match self {
+    :joint => true
+    :separated => false
+    :own(side) => includes(sorting.place(:request, owners, is_disputed).holders, side)
+  }
+}
+
 // A client keeps a request that they've closed even if it's then disputed or given to the other
 // client, so having it in their file doesn't mean that they can be asked for it again.
 pub fn Stage.check_may_reopen(self, owners: Owners, is_disputed: Bool) {
@@ -47,8 +56,7 @@ pub fn Stage.check_may_reopen(self, owners: Owners, is_disputed: Bool) {
   }
 
   @check_in_use()
-  :own(side) = self else return
-  if not includes(sorting.place(:request, owners, is_disputed).holders, side) {
+  if not @owes(owners, is_disputed) {
     fail error.conflict("first decide that this client owes that request", code: "not_owed")
   }
 }

@@ -1,0 +1,178 @@
+import keys { FakeKeys }
+import tasks
+import server/scenarios { Reply }
+import ./practice {
+  Person, add_named, add_property, colleague, couple, open_questions, outcome, preparer, separated,
+  try_add_named, try_decide, try_dispute, try_move, try_set_closed, with_server,
+}
+
+with scenarios
+with Keys, KeyChecks = FakeKeys.with_keys([("DATABASE_URL", "".bytes)])
+
+// Returns the joint file's path, Ann and Bo.
+fn former_couple() -> (Text, Person, Person) {
+  (wife, husband) = couple()
+  (ann, bo) = separated(wife, husband)
+  (wife.file, ann, bo)
+}
+
+fn entries(person: Person, query: Str = "") -> Reply {
+  person.browser.get("{person.file}/items{query}")
+}
+
+fn expect_conflict(reply: Reply, code: Str) {
+  expect reply.status() == 409 and reply.body.contains(json.quote(code))
+}
+
+test "a document is moved to the former partner's file, and back" {
+  with_server(() => {
+    (_, ann, bo) = former_couple()
+    lease = ann.via_preparer().upload("Lease")
+    hers = entries(ann).body
+    expect try_move(ann.file, lease).status() == 204
+    expect ann.titles() == "" and entries(bo).body == hers
+    for file in [ann.file, bo.file] {
+      expect ann.browser.get("{file}/documents/{lease}").status() == 404
+    }
+
+    expect bo.download(lease).body == "the pages of Lease"
+    expect try_move(ann.file, lease).status() == 404
+
+    expect colleague().post("{bo.file}/items/{lease}/move", `{}`).status() == 204
+    expect entries(ann).body == hers and bo.titles() == ""
+  })
+}
+
+test "a dependent, a property and a request are moved" {
+  with_server(() => {
+    (_, ann, bo) = former_couple()
+    ids = [
+      add_named(ann.file, "dependent", "Kim", "first"),
+      add_property(ann.file, "Flat", `{"first":40,"others":60}`),
+      add_named(ann.file, "request", "Rent receipts", "first"),
+    ]
+    for id in ids { expect try_move(ann.file, id).status() == 204 }
+
+    expect ann.titles() == "" and ann.owed() == ""
+    expect bo.titles() == "Flat, Kim, Rent receipts" and bo.owed() == "Rent receipts"
+    expect entries(bo, "?kind=property").json_at("items.0.share") == "40.00"
+    again = try_add_named(preparer(), ann.file, "dependent", "Kim", "first")
+    expect_conflict(again, "duplicate_dependent")
+  })
+}
+
+test "a disputed request leaves the file when its answer is moved" {
+  with_server(() => {
+    (wife, husband) = couple()
+    deed = add_named(wife.file, "request", "Deed", "first")
+    (ann, bo) = separated(wife, husband)
+    paper = ann.via_preparer().upload("Paper", "&answers={deed}")
+    expect try_dispute(preparer(), wife.file, deed) == 204
+    expect try_move(ann.file, paper).status() == 204
+    expect ann.titles() == "" and bo.titles() == "Paper" and open_questions() == "Deed"
+    expect try_decide(wife.file, deed, `{"owners":"first"}`) == 204 and ann.owed() == "Deed"
+  })
+}
+
+test "a client's upload and the joint file's items aren't moved, and a client moves nothing" {
+  with_server(() => {
+    (wife, husband) = couple()
+    past = wife.via_preparer().upload("Return", "&is_joint_return=true")
+    salary = add_named(wife.file, "income", "Salary", "first")
+    expect_conflict(try_move(wife.file, salary), "not_own")
+
+    (ann, bo) = separated(wife, husband)
+    lease = ann.upload("My lease")
+    before = (entries(ann).body, entries(bo).body)
+    expect_conflict(try_move(ann.file, lease), "clients_own")
+    for id in [salary, past] { expect_conflict(try_move(ann.file, id), "from_joint") }
+    expect_conflict(try_move(wife.file, salary), "not_own")
+    expect ann.browser.post("{ann.file}/items/{lease}/move", `{}`).status() == 403
+    expect (entries(ann).body, entries(bo).body) == before
+  })
+}
+
+test "a request is only moved while it's open, and leaves its paper behind" {
+  with_server(() => {
+    (_, ann, bo) = former_couple()
+    slip = add_named(ann.file, "request", "Pay slip", "first")
+    paper = ann.upload("Paper", "&answers={slip}")
+    expect_conflict(try_move(ann.file, slip), "closed")
+    expect try_set_closed(ann.file, slip, false) == 204
+    expect try_move(ann.file, slip).status() == 204
+    expect bo.owed() == "Pay slip" and bo.titles() == "Pay slip" and not entries(bo).contains(paper)
+    expect ann.titles() == "Paper" and ann.download(paper).status() == 200
+  })
+}
+
+test "an item with no record of who added it is moved, unless it's a document" {
+  with_server(() => {
+    (_, ann, bo) = former_couple()
+    as_an_earlier_build = outcome("""
+      with added as (
+          insert into item (file_id, kind, title, owners, first_share, second_share, others_share)
+          select id, kind, kind, side, 0, 0, 0 from file, unnest(array['document', 'dependent']) kind
+          where side = 'first' returning file_id, id, kind),
+        saved as (insert into content select id, 'pages' from added where kind = 'document')
+      insert into filing (file_id, item_id) select file_id, id from added
+      """)
+    expect as_an_earlier_build == "saved"
+
+    lease = entries(ann, "?kind=document").text_at("items.0.id")
+    kim = entries(ann, "?kind=dependent").text_at("items.0.id")
+    expect_conflict(try_move(ann.file, lease), "clients_own")
+    expect try_move(ann.file, kim).status() == 204
+    expect ann.titles() == "document" and bo.titles() == "dependent"
+  })
+}
+
+// ## Several writes at once
+
+test "moves that cross both succeed, and an item that's moved twice at once goes once" {
+  with_server(() => {
+    (_, ann, bo) = former_couple()
+    (a, b) = (ann.via_preparer().upload("A"), bo.via_preparer().upload("B"))
+    statuses = simulate(only: [], () => tasks.map_index(3, i => {
+      if i < 2 { try_move(ann.file, a).status() } else { try_move(bo.file, b).status() }
+    }))
+
+    expect statuses[..2].sorted() == [204, 404] and statuses[2] == 204
+    expect ann.titles() == "B" and bo.titles() == "A"
+  })
+}
+
+test "a request that's answered while it's moved either stays with its answer, or goes open" {
+  with_server(() => {
+    (_, ann, bo) = former_couple()
+    slip = add_named(ann.file, "request", "Slip", "first")
+    (moved, answered) = simulate(
+      only: [],
+      () => tasks.all(
+        () => try_move(ann.file, slip).status(),
+        () => ann.try_upload("Paper", "&answers={slip}").status(),
+      ),
+    )
+
+    expect (moved, answered, ann.titles(), bo.owed()) is (204, 404, "", "Slip")
+      | (409, 201, "Paper, Slip", "")
+  })
+}
+
+test "a request that's given to the other client while its answer is moved is theirs alone" {
+  with_server(() => {
+    (wife, husband) = couple()
+    deed = add_named(wife.file, "request", "Deed", "second")
+    (ann, bo) = separated(wife, husband)
+    paper = bo.via_preparer().upload("Paper", "&answers={deed}")
+    statuses = simulate(
+      only: [],
+      () => tasks.all(
+        () => try_move(bo.file, paper).status(),
+        () => try_decide(wife.file, deed, `{"owners":"first"}`),
+      ),
+    )
+
+    expect statuses == (204, 204)
+    expect ann.titles() == "Deed, Paper" and ann.owed() == "Deed" and bo.titles() == ""
+  })
+}
