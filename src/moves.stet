@@ -40,12 +40,17 @@ fn check_may_move(item: Filed, origin: Origin) {
   }
 }
 
-data Wanted is Json {}
+// `answers` is a request in the new file, for the document to close.
+data Wanted is Json { answers: Uuid? = none }
 
-fn move_item(preparer: PreparerInBoth, edit tx: Tx, id: Uuid, _wanted: Wanted) {
+fn move_item(preparer: PreparerInBoth, edit tx: Tx, id: Uuid, wanted: Wanted) {
   (from, to) = (preparer.from, preparer.to)
   item = error.found(tx.find<Filed>(from.items(), id))
   check_may_move(item, origin_of(edit tx, from, id))
+  if wanted.answers is not none and item.kind != :document {
+    fail error.bad_request("only a document can answer a request")
+  }
+
   items.check_room(edit tx, to)
   if item.kind == :document {
     documents.check_room(edit tx, to, documents.size_of(edit tx, from, id))
@@ -53,6 +58,7 @@ fn move_item(preparer: PreparerInBoth, edit tx: Tx, id: Uuid, _wanted: Wanted) {
   }
 
   hand_over(edit tx, preparer, item)
+  if wanted.answers is some(request_id) { requests.answer(edit tx, to, request_id, id) }
 }
 
 // Leaves the item's rows as if it had been added to the other file.

@@ -3,7 +3,7 @@ import tasks
 import server/scenarios { Reply }
 import ./practice {
   Person, add_named, add_property, colleague, couple, open_questions, outcome, preparer, separated,
-  try_add_named, try_decide, try_dispute, try_move, try_set_closed, with_server,
+  try_add_named, try_decide, try_dispute, try_move, try_move_as_answer, try_set_closed, with_server,
 }
 
 with scenarios
@@ -126,6 +126,46 @@ test "an item with no record of who added it is moved, unless it's a document" {
   })
 }
 
+// ## Answering a request in the new file
+
+test "a moved answer reopens one client's copy of a request, and can close the other's" {
+  with_server(() => {
+    (wife, husband) = couple()
+    w2 = add_named(wife.file, "request", "W-2", "both")
+    (ann, bo) = separated(wife, husband)
+    paper = ann.via_preparer().upload("Paper", "&answers={w2}")
+    expect try_move_as_answer(ann.file, paper, w2).status() == 204
+    expect ann.owed() == "W-2" and not entries(ann).contains("answer_id")
+
+    his = entries(bo, "?kind=request")
+    expect bo.owed() == "" and his.json_at("items.0.is_closed") == "true"
+    expect his.text_at("items.0.answer_id") == paper
+
+    expect try_move(bo.file, paper).status() == 204
+    expect ann.owed() == "W-2" and bo.owed() == "W-2"
+  })
+}
+
+test "a move that can't answer its request changes nothing" {
+  with_server(() => {
+    (_, ann, bo) = former_couple()
+    hers = add_named(ann.file, "request", "Hers", "first")
+    his = add_named(bo.file, "request", "His", "second")
+    job = add_named(ann.file, "income", "Job", "first")
+    paper = ann.via_preparer().upload("Paper", "&answers={hers}")
+    before = entries(ann).body
+    expect try_move_as_answer(ann.file, job, his).status() == 400
+
+    expect try_set_closed(bo.file, his, true) == 204
+    expect_conflict(try_move_as_answer(ann.file, paper, his), "closed")
+    for id in [hers, paper] {
+      expect try_move_as_answer(ann.file, paper, id).status() == 404
+    }
+
+    expect entries(ann).body == before and bo.titles() == "His"
+  })
+}
+
 // ## Several writes at once
 
 test "moves that cross both succeed, and an item that's moved twice at once goes once" {
@@ -174,5 +214,23 @@ test "a request that's given to the other client while its answer is moved is th
 
     expect statuses == (204, 204)
     expect ann.titles() == "Deed, Paper" and ann.owed() == "Deed" and bo.titles() == ""
+  })
+}
+
+test "a request that's answered by a move and an upload at once takes just one of them" {
+  with_server(() => {
+    (_, ann, bo) = former_couple()
+    slip = add_named(bo.file, "request", "Slip", "second")
+    paper = ann.via_preparer().upload("Paper")
+    (moved, uploaded) = simulate(
+      only: [],
+      () => tasks.all(
+        () => try_move_as_answer(ann.file, paper, slip).status(),
+        () => bo.try_upload("Scan", "&answers={slip}").status(),
+      ),
+    )
+
+    expect (moved, uploaded, ann.titles(), bo.titles()) is (204, 409, "", "Paper, Slip")
+      | (409, 201, "Paper", "Scan, Slip")
   })
 }

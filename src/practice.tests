@@ -137,4 +137,8 @@ pub fn try_set_closed(file: Str, id: Str, is_closed: Bool) -> Int {
 
 pub fn try_move(file: Str, id: Str) -> Reply { preparer().post("{file}/items/{id}/move", `{}`) }
 
+pub fn try_move_as_answer(file: Str, id: Str, request: Str) -> Reply {
+  preparer().post("{file}/items/{id}/move", json.object().put("answers", request).finish())
+}
+
 pub fn open_questions() -> Text { titles_at(preparer(), "/questions") }

@@ -66,8 +66,8 @@ fn as_answer(paper: Facts, request: Filed) -> Facts {
   Facts { ..paper, owners, is_disputed: request.is_disputed }
 }
 
-// Closes a request with a document that has just been uploaded. In a joint file, that also settles
-// whose the document is.
+// Closes a request with a document that has just been uploaded or moved. In a joint file, that also
+// settles whose the document is.
 pub fn answer(edit tx: Tx, file: InFile, id: Uuid, document_id: Uuid) {
   request = find_request(edit tx, file, id)
   if request.is_closed {
