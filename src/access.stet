@@ -139,7 +139,12 @@ pub PreparerInFile is verbs.Caller<Text> {
 }
 
 // A preparer, with the client's own file that's in the path, and then their former partner's.
-pub check PreparerInBoth { pub readonly from: InFile, pub readonly to: InFile }
+pub check PreparerInBoth {
+  pub readonly staff: Preparer,
+  pub readonly joint_id: Uuid,
+  pub readonly from: InFile,
+  pub readonly to: InFile,
+}
 
 pub PreparerInBoth is verbs.Caller<Text> {
   checks = ["preparer"]
@@ -156,6 +161,8 @@ pub PreparerInBoth is verbs.Caller<Text> {
     // Whoever locks both own files has the joint file's lock first, so they can't deadlock.
     _ = load_file(edit tx, joint_id, by)
     PreparerInBoth {
+      staff: by,
+      joint_id,
       from: load_file(edit tx, given.file, by),
       to: load_file(edit tx, other_id, by),
     }
@@ -207,6 +214,9 @@ Contents is tables.Shared {
   fixed = ["item_id", "bytes"]
 }
 
+pub type Moves {}
+Moves is tables.Shared { name = "move" }
+
 pub fn all_files(_: Preparer) -> sql.Writable<Files, sql.Everyone> { Files.rows() }
 
 pub fn all_clients(_: Preparer) -> sql.Writable<Clients, sql.Everyone> { Clients.rows() }
@@ -214,6 +224,8 @@ pub fn all_clients(_: Preparer) -> sql.Writable<Clients, sql.Everyone> { Clients
 pub fn all_items(_: Preparer) -> sql.Rows<Items> { Items.rows().read_only() }
 
 pub fn all_filings(_: Preparer) -> sql.Writable<Filings, sql.Everyone> { Filings.rows() }
+
+pub fn all_moves(_: Preparer) -> sql.Writable<Moves, sql.Everyone> { Moves.rows() }
 
 pub fn Client.own_row(self) -> sql.Writable<Clients, sql.Everyone> {
   Clients.rows().restrict_to("id = {@id}")

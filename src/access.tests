@@ -115,6 +115,7 @@ fn set_up_couple(name: Str) -> Customer {
     staff_only: [
       "POST /files",
       "/clients/*",
+      "/moves",
       "/questions",
       "POST /files/:file/items",
       "/files/:file/items/:id/decision",

@@ -245,5 +245,21 @@ pub Migrations is db.Schema {
       "record_who_adds_items",
       "alter table item add is_from_preparer boolean not null default false",
     ),
+    // `file_id` is the joint file's. These can be numbered, since no client is shown them.
+    db.step(
+      "create_move",
+      """
+        create table move (
+          id bigserial primary key,
+          item_id uuid not null references item,
+          file_id uuid not null references file,
+          to_side text not null check (to_side in ('first', 'second')),
+          moved_by text not null,
+          moved_at timestamptz not null);
+        create index move_by_item on move (item_id, id);
+        create index move_by_file on move (file_id, moved_at, id);
+        create index move_by_time on move (moved_at, id)
+        """,
+    ),
   ]
 }

@@ -1,18 +1,24 @@
-// Moving an item that a preparer put in the wrong client's own file.
+// Moving an item that a preparer put in the wrong client's own file, and the record of those moves.
 import error
 import json { Json }
+import sql { Row }
 import uuid { Uuid }
-import server/db { Tx }
+import server/db { Page, Tx }
 import server/http
 import server/verbs { Verbs }
-import ./access { Filed, InFile, PreparerInBoth }
+import ./access { Filed, InFile, Preparer, PreparerInBoth }
 import ./documents
-import ./items
+import ./items { Paging }
+import ./ownership { Side }
 import ./requests
+import ./sorting { Kind }
 
 pub fn add_routes(edit router: http.Router<Text>) {
   router.change("POST /files/:file/items/:id/move", move_item)
+  router.query("GET /moves", list_moves)
 }
+
+// ## Moving
 
 // Where an item of a client's own file came from. Earlier builds didn't record who added one.
 type Origin = joint_file | preparer | client_or_unknown
@@ -59,6 +65,7 @@ fn move_item(preparer: PreparerInBoth, edit tx: Tx, id: Uuid, wanted: Wanted) {
 
   hand_over(edit tx, preparer, item)
   if wanted.answers is some(request_id) { requests.answer(edit tx, to, request_id, id) }
+  record_move(edit tx, preparer, id)
 }
 
 // Leaves the item's rows as if it had been added to the other file.
@@ -73,4 +80,45 @@ fn hand_over(edit tx: Tx, preparer: PreparerInBoth, item: Filed) {
     where id = {item.id}
     """)
   tx.execute("insert into {to.filings()} (file_id, item_id) values ({to.id}, {item.id})")
+}
+
+// ## The record
+
+// now() would be when the transaction began, which may be before a move that it then waited for.
+fn record_move(edit tx: Tx, preparer: PreparerInBoth, id: Uuid) {
+  :own(side) = preparer.to.stage else panic("a file that came from a joint file is a client's own")
+  tx.execute("""
+    insert into {access.all_moves(preparer.staff)} (item_id, file_id, to_side, moved_by, moved_at)
+    values ({id}, {preparer.joint_id}, {side}, {preparer.staff.id}, clock_timestamp())
+    """)
+}
+
+// `file_id` is the joint file's. `id` only orders moves that have the same time.
+data Moved {
+  id: Int = 0,
+  item_id: Uuid,
+  file_id: Uuid,
+  kind: Kind,
+  title: Text,
+  to: Side,
+  by: Text,
+  moved_at: Moment,
+}
+
+Moved is Json { skip id }
+
+Moved is Row {
+  to as "to_side"
+  by as "moved_by"
+}
+
+data Filter is http.Query { file_id: Uuid? = none }
+
+fn list_moves(preparer: Preparer, edit tx: Tx, filter: Filter, paging: Paging) -> Page<Moved> {
+  var rows: sql.Rows<Moved> = """
+    select move.*, item.kind, item.title
+    from {access.all_moves(preparer)} join {access.all_items(preparer)} on item.id = move.item_id
+    """
+  if filter.file_id is some(file_id) { rows = rows.where("file_id = {file_id}") }
+  tx.page<Moved>(rows, "moved_at, id", paging.page())
 }

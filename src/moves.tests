@@ -1,6 +1,8 @@
 import keys { FakeKeys }
 import tasks
-import server/scenarios { Reply }
+import time
+import server/scenarios { Reply, wait }
+import server/test_db
 import ./practice {
   Person, add_named, add_property, colleague, couple, open_questions, outcome, preparer, separated,
   try_add_named, try_decide, try_dispute, try_move, try_move_as_answer, try_set_closed, with_server,
@@ -20,13 +22,22 @@ fn entries(person: Person, query: Str = "") -> Reply {
   person.browser.get("{person.file}/items{query}")
 }
 
+// A couple's record, in order, as in "Lease to second by pat".
+fn moves_of(joint: Str) -> List<Text> {
+  reply = preparer().get("/moves?file_id={joint.trim_prefix("/files/")}")
+  List.filled_by(reply.int_at("items.size"), i => {
+    (title, to) = (reply.text_at("items.{i}.title"), reply.text_at("items.{i}.to"))
+    "{title} to {to} by {reply.text_at("items.{i}.by")}"
+  })
+}
+
 fn expect_conflict(reply: Reply, code: Str) {
   expect reply.status() == 409 and reply.body.contains(json.quote(code))
 }
 
 test "a document is moved to the former partner's file, and back" {
   with_server(() => {
-    (_, ann, bo) = former_couple()
+    (joint, ann, bo) = former_couple()
     lease = ann.via_preparer().upload("Lease")
     hers = entries(ann).body
     expect try_move(ann.file, lease).status() == 204
@@ -40,6 +51,7 @@ test "a document is moved to the former partner's file, and back" {
 
     expect colleague().post("{bo.file}/items/{lease}/move", `{}`).status() == 204
     expect entries(ann).body == hers and bo.titles() == ""
+    expect moves_of(joint) == ["Lease to second by pat", "Lease to first by quinn"]
   })
 }
 
@@ -88,7 +100,8 @@ test "a client's upload and the joint file's items aren't moved, and a client mo
     for id in [salary, past] { expect_conflict(try_move(ann.file, id), "from_joint") }
     expect_conflict(try_move(wife.file, salary), "not_own")
     expect ann.browser.post("{ann.file}/items/{lease}/move", `{}`).status() == 403
-    expect (entries(ann).body, entries(bo).body) == before
+    expect ann.browser.get("/moves").status() == 403
+    expect (entries(ann).body, entries(bo).body) == before and moves_of(wife.file).is_empty()
   })
 }
 
@@ -148,7 +161,7 @@ test "a moved answer reopens one client's copy of a request, and can close the o
 
 test "a move that can't answer its request changes nothing" {
   with_server(() => {
-    (_, ann, bo) = former_couple()
+    (joint, ann, bo) = former_couple()
     hers = add_named(ann.file, "request", "Hers", "first")
     his = add_named(bo.file, "request", "His", "second")
     job = add_named(ann.file, "income", "Job", "first")
@@ -162,7 +175,68 @@ test "a move that can't answer its request changes nothing" {
       expect try_move_as_answer(ann.file, paper, id).status() == 404
     }
 
-    expect entries(ann).body == before and bo.titles() == "His"
+    expect entries(ann).body == before and bo.titles() == "His" and moves_of(joint).is_empty()
+  })
+}
+
+// ## The record
+
+test "the record lists every couple's moves, oldest first and in pages" {
+  with_server(() => {
+    (joint, ann, bo) = former_couple()
+    (their_joint, _, stranger) = former_couple()
+    job = add_named(ann.file, "income", "Job", "first")
+    kim = add_named(stranger.file, "dependent", "Kim", "second")
+    wait(1h)
+    began = Clock.now()
+    for (file, id) in [(ann.file, job), (stranger.file, kim), (bo.file, job)] {
+      expect try_move(file, id).status() == 204
+    }
+
+    expect moves_of(joint) == ["Job to second by pat", "Job to first by pat"]
+    expect moves_of(their_joint) == ["Kim to first by pat"] and moves_of(ann.file).is_empty()
+
+    one = preparer().get("/moves?limit=2")
+    two = preparer().get("/moves?limit=2&after={one.text_at("next")}")
+    expect one.text_at("items.0.item_id") == job and one.text_at("items.1.item_id") == kim
+
+    moved_at = two.text_at("items.0.moved_at")
+    expect time.parse(moved_at) is some(at) and began <= at <= Clock.now()
+    entry = json.object()
+      .put("item_id", job)
+      .put("file_id", joint.trim_prefix("/files/"))
+      .put("kind", "income")
+      .put("title", "Job")
+      .put("to", "first")
+      .put("by", "pat")
+      .put("moved_at", moved_at)
+      .finish()
+    expect two.json_at("items") == "[{entry}]"
+  })
+}
+
+test "whatever fails, a move and its entry are saved together or not at all, and a retry moves once" {
+  set_time_limit(120s)
+  with_server(() => {
+    (wife, husband) = couple()
+    w2 = add_named(wife.file, "request", "W-2", "both")
+    (ann, bo) = separated(wife, husband)
+    paper = ann.via_preparer().upload("Paper", "&answers={w2}")
+    pat = preparer().with_header("idempotency-key", "k")
+    (path, body) = ("{ann.file}/items/{paper}/move", json.object().put("answers", w2).finish())
+    reply = simulate(() => pat.post(path, body))
+
+    // Whose request the paper answers, who owns it, and how many moves are recorded.
+    saved = test_db.rows("""
+      select file.side, item.owners, (select count(*) from move)
+      from filing join file on file.id = filing.file_id join item on item.id = filing.answer_id
+      """)
+    is_whole = saved == [["second", "second", "1"]]
+    expect is_whole or (saved == [["first", "first", "0"]] and reply.end is not :status(204))
+
+    expect pat.post(path, body).status() == 204
+    expect ann.owed() == "W-2" and bo.owed() == ""
+    expect moves_of(wife.file) == ["Paper to second by pat"]
   })
 }
 
@@ -170,7 +244,7 @@ test "a move that can't answer its request changes nothing" {
 
 test "moves that cross both succeed, and an item that's moved twice at once goes once" {
   with_server(() => {
-    (_, ann, bo) = former_couple()
+    (joint, ann, bo) = former_couple()
     (a, b) = (ann.via_preparer().upload("A"), bo.via_preparer().upload("B"))
     statuses = simulate(only: [], () => tasks.map_index(3, i => {
       if i < 2 { try_move(ann.file, a).status() } else { try_move(bo.file, b).status() }
@@ -178,6 +252,7 @@ test "moves that cross both succeed, and an item that's moved twice at once goes
 
     expect statuses[..2].sorted() == [204, 404] and statuses[2] == 204
     expect ann.titles() == "B" and bo.titles() == "A"
+    expect moves_of(joint).sorted() == ["A to second by pat", "B to first by pat"]
   })
 }
 

@@ -25,7 +25,7 @@ pub fn with_setting(setting: Str, scene: fn()) {
 }
 
 fn run_server(migrations: Int, inserts: [Sql], take settings: List<Text>, scene: fn()) {
-  settings.push("PREPARER_TOKENS=pat:{preparer_token},cal:{colleague_token}")
+  settings.push("PREPARER_TOKENS=pat:{preparer_token},quinn:{colleague_token}")
   test_db.run(
     main.main,
     database.Migrations.steps[..migrations],
@@ -51,7 +51,7 @@ pub fn with_token(name: Str, token: Str) -> TestClient {
 pub fn preparer() -> TestClient { with_token("pat", preparer_token) }
 
 // A second preparer.
-pub fn colleague() -> TestClient { with_token("cal", colleague_token) }
+pub fn colleague() -> TestClient { with_token("quinn", colleague_token) }
 
 // A client who is signed in. `file` is the path of the file that they were in then.
 pub data Person { id: Text, file: Text, browser: TestClient }
