@@ -261,5 +261,32 @@ pub Migrations is db.Schema {
         create index move_by_time on move (moved_at, id)
         """,
     ),
+
+    // An item only changes files by a move that's allowed, and whose record is then kept.
+    db_rules.on_update(
+      "move_is_allowed",
+      "item",
+      """
+        new.is_from_preparer = old.is_from_preparer
+          and (new.file_id = old.file_id
+            or ((old.kind <> 'document' or old.is_from_preparer)
+              and exists (
+                select 1 from file source join file target on target.joint_id = source.joint_id
+                where source.id = old.file_id and target.id = new.file_id)))
+        """,
+    ),
+    db_rules.on_update(
+      "move_is_whole",
+      "item",
+      """
+        new.file_id = old.file_id or exists (
+          select 1 from filing join file on file.id = filing.file_id
+          where filing.item_id = new.id and file.id = new.file_id and file.side = new.owners
+            and file.side = (
+              select move.to_side from move where move.item_id = new.id order by move.id desc limit 1))
+        """,
+    ),
+    db_rules.on_update("move_is_final", "move", "false"),
+    db_rules.on_delete("move_is_kept", "move", "false"),
   ]
 }

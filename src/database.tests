@@ -4,8 +4,8 @@ import sql
 import server/scenarios
 import server/test_db
 import ./practice {
-  add_named, add_property, couple, outcome, separated, signed_in, try_dispute, try_set_closed,
-  preparer, with_old_database, with_server,
+  add_named, add_property, couple, outcome, separated, signed_in, try_dispute, try_move,
+  try_set_closed, preparer, with_old_database, with_server,
 }
 
 with scenarios
@@ -191,6 +191,71 @@ test "the database refuses a document that has nothing to open" {
       insert into filing (file_id, item_id) select * from added
       """)
     expect empty.contains("document_has_content")
+  })
+}
+
+type MovePart = owner | old_filing | new_filing | entry
+
+// Moves every item to the file that the client is in, leaving out the `skipped` parts of that.
+fn move_all_to(client_id: Str, skipped: [MovePart] = []) -> Text {
+  outcome("""
+    with target as (
+        select file.* from file join client on client.file_id = file.id
+        where client.id::text = {client_id}),
+      moved as (
+        update item set file_id = target.id,
+          owners = case when {skipped.has(:owner)} then owners else 'second' end
+        from target returning item.id),
+      unfiled as (delete from filing where not {skipped.has(:old_filing)}),
+      filed as (
+        insert into filing (file_id, item_id)
+        select target.id, moved.id from target, moved where not {skipped.has(:new_filing)})
+    insert into move (item_id, file_id, to_side, moved_by, moved_at)
+    select moved.id, target.joint_id, target.side, 'pat', now() from target, moved
+    where not {skipped.has(:entry)}
+    """)
+}
+
+test "the database refuses to move a client's upload, or to call it a preparer's" {
+  with_server(() => {
+    (wife, husband) = couple()
+    (ann, bo) = separated(wife, husband)
+    _ = ann.upload("Lease")
+    expect move_all_to(bo.id).contains("move_is_allowed")
+    expect outcome("update item set is_from_preparer = true").contains("move_is_allowed")
+  })
+}
+
+test "the database refuses to move an item to another couple, or out of a joint file" {
+  is_from_joint = each(false, true)
+  with_server(() => {
+    (wife, husband) = couple()
+    if is_from_joint { _ = add_named(wife.file, "income", "Job", "first") }
+    (ann, bo) = separated(wife, husband)
+    if not is_from_joint { _ = add_named(ann.file, "income", "Job", "first") }
+
+    (other_wife, other_husband) = couple()
+    (_, stranger) = separated(other_wife, other_husband)
+    expect move_all_to(if is_from_joint { bo.id } else { stranger.id }).contains("move_is_allowed")
+  })
+}
+
+test "the database refuses half a move, and any change to the record" {
+  with_server(() => {
+    (wife, husband) = couple()
+    (ann, bo) = separated(wife, husband)
+    lease = ann.via_preparer().upload("Lease")
+
+    // The entry for an earlier move to the same file mustn't do for this one.
+    for file in [ann.file, bo.file] { expect try_move(file, lease).status() == 204 }
+    expect move_all_to(bo.id, [:entry]).contains("move_is_whole")
+    expect move_all_to(bo.id, [:owner]).contains("move_is_whole")
+    expect move_all_to(bo.id, [:old_filing]).contains("item_is_sorted")
+    expect move_all_to(bo.id, [:new_filing]).contains("document_is_reachable")
+    expect move_all_to(bo.id) == "saved"
+
+    expect outcome("update move set moved_by = 'quinn'").contains("move_is_final")
+    expect outcome("delete from move").contains("move_is_kept")
   })
 }
 
