@@ -5,7 +5,7 @@ import keys { FakeKeys }
 import server/scenarios { TestClient }
 import ./practice {
   Person, add_named, add_property, couple, signed_in, try_separate, try_set_closed, try_decide,
-  try_dispute, preparer, try_add_named, with_server,
+  try_dispute, preparer, try_add_named, try_move, try_move_as_answer, with_server,
 }
 
 with scenarios
@@ -37,7 +37,8 @@ table Spelling   | child: Int | title: Str {
 }
 
 // `is_new` means that it was added after the separation. `closed` has each file where a request is
-// closed, with the id of the paper if one closed it.
+// closed, with the id of the paper if one closed it. `moved_share` is the share that a property
+// took with it when it was moved.
 data Item {
   id: Text,
   title: Text,
@@ -45,7 +46,9 @@ data Item {
   names: Names,
   is_new: Bool,
   is_disputed: Bool = false,
+  is_clients_upload: Bool = false,
   closed: Map<File, Text?> = Map(),
+  moved_share: Text? = none,
 }
 
 fn Item.is_closed_in(self, file: File) -> Bool { @closed.has(file) }
@@ -70,8 +73,14 @@ fn Item.belongs_in(self, file: File) -> Bool {
 
 fn Item.is_in(self, file: File) -> Bool { @belongs_in(file) or @is_closed_in(file) }
 
-// `joint` is the joint file's path.
-data Model { joint: Text, people: List<Person>, items: List<Item> = [], is_separated: Bool = false }
+// `joint` is the joint file's path, and `moves` is the record, oldest first.
+data Model {
+  joint: Text,
+  people: List<Person>,
+  items: List<Item> = [],
+  moves: List<Fields> = [],
+  is_separated: Bool = false,
+}
 
 fn Model.person(self, who: Who) -> Person { @people[Int(who)] }
 
@@ -91,6 +100,8 @@ fn shares_of(names: Names) -> Text {
   [first, second, others] = percentages(names)
   `{"first":` + first + `,"second":` + second + `,"others":` + others + "}"
 }
+
+fn Item.share_of(self, who: Who) -> Text { @moved_share else percentages(@names)[Int(who)] }
 
 // ## Steps, each of which is taken on both the server and the model
 
@@ -127,7 +138,15 @@ fn Model.add(edit self, who: Who, thing: Thing, wanted: Names) {
     :income | :dependent | :request => add_named(by.file, thing.name, title, names.name)
   }
 
-  @items.push(Item { id, title, thing, names, is_new: @is_separated })
+  is_clients_upload = thing == :document
+  @items.push(Item { id, title, thing, names, is_new: @is_separated, is_clients_upload })
+}
+
+// The preparer uploads a document for the client.
+fn Model.scan(edit self, who: Who) {
+  title = "scan {@items.size}"
+  id = @person(who).via_preparer().upload(title, "&owners={who.alone.name}")
+  @items.push(Item { id, title, thing: :document, names: who.alone, is_new: @is_separated })
 }
 
 // The preparer adds a dependent, or else an income source, whose title may have been used before.
@@ -214,7 +233,16 @@ fn Model.answer(edit self, at: Int, who: Who, upload: Upload = Upload {}) {
 
   id = reply.text_at("id")
   @items[at].closed[file] = id
-  @items.push(Item { id, title, thing, names, is_new: @is_separated, is_disputed })
+  is_clients_upload = not upload.is_by_preparer
+  @items.push(Item {
+    id,
+    title,
+    thing,
+    names,
+    is_new: @is_separated,
+    is_disputed,
+    is_clients_upload,
+  })
 }
 
 // The preparer closes or reopens a request, in the file that the client is in.
@@ -229,6 +257,58 @@ fn Model.set_closed(edit self, at: Int, who: Who, is_closed: Bool) {
   if is_closed { @items[at].closed[file] = none } else { _ = @items[at].closed.swap_remove(file) }
 }
 
+// Each reason to refuse a move, as a status and a word of the reply. Any of them will do.
+fn Item.move_refusals(self, from: File, to: File, answered: Item?) -> List<(Int, Text)> {
+  var reasons = List<(Int, Text)>()
+  if from == :joint { reasons.push((409, "not_own")) }
+  if not @is_in(from) { reasons.push((404, "")) }
+  if not @is_new { reasons.push((409, "from_joint")) }
+  if @is_clients_upload { reasons.push((409, "clients_own")) }
+  if @is_closed_in(from) { reasons.push((409, "closed")) }
+  if answered is some(request) {
+    if @thing != :document { reasons.push((400, "")) }
+    if request.thing != :request or not request.is_in(to) { reasons.push((404, "")) }
+    if request.is_closed_in(to) { reasons.push((409, "closed")) }
+  }
+
+  reasons
+}
+
+// The preparer moves an item out of the file that the client is in. `answers` picks another item.
+fn Model.move(edit self, at: Int, who: Who, answers: Int?) {
+  other: Who = if who == :ann { :bo } else { :ann }
+  (item, from, to) = (@items[at], @file_of(who), @file_of(other))
+  reply = match answers {
+    some(request) => try_move_as_answer(@person(who).file, item.id, @items[request].id)
+    none => try_move(@person(who).file, item.id)
+  }
+
+  refusals = item.move_refusals(from, to, answers.map(request => @items[request]))
+  if not refusals.is_empty() {
+    expect refusals.any(((status, word)) => reply.status() == status and reply.body.contains(word))
+    return
+  }
+
+  expect reply.status() == 204
+  for edit request in @items {
+    if request.closed.get(from) is some(some(paper)) and paper == item.id {
+      _ = request.closed.swap_remove(from)
+    }
+  }
+
+  if answers is some(request) { @items[request].closed[to] = item.id }
+  if item.thing == :property { @items[at].moved_share = item.share_of(who) }
+  @items[at].names = other.alone
+  @moves.push(@items[at].as_move(@joint))
+}
+
+// Moves the paper that answered the client's copy of a request, if one did.
+fn Model.move_answer(edit self, at: Int, who: Who, answers_again: Bool) {
+  some(some(id)) = @items[at].closed.get(@file_of(who)) else return
+  paper = @items.find_where(item => item.id == id) else panic("the model keeps every item")
+  @move(paper, who, if answers_again { at } else { none })
+}
+
 type Action =
   | dispute
   | decide(Names)
@@ -236,6 +316,8 @@ type Action =
   | answer_with(Who, Upload)
   | close(Who)
   | reopen(Who)
+  | move(Who, u8?)
+  | move_answer(Who, Bool)
 
 fn Model.act(edit self, at: Int, action: Action) {
   match action {
@@ -245,6 +327,8 @@ fn Model.act(edit self, at: Int, action: Action) {
     :answer_with(who, upload) => @answer(at, who, upload)
     :close(who) => @set_closed(at, who, true)
     :reopen(who) => @set_closed(at, who, false)
+    :move(who, answers) => @move(at, who, answers.map(pick => Int(pick) % @items.size))
+    :move_answer(who, answers_again) => @move_answer(at, who, answers_again)
   }
 }
 
@@ -253,6 +337,7 @@ fn Model.act(edit self, at: Int, action: Action) {
 type Step =
   | add(Who, Thing, Names)
   | enter(Who, Bool, Spelling, Names)
+  | scan(Who)
   | on_any(u8, Action)
   | on_first(Action)
 
@@ -260,6 +345,7 @@ fn Model.take_step(edit self, step: Step) {
   match step {
     :add(who, thing, names) => @add(who, thing, names)
     :enter(who, is_dependent, spelling, names) => @enter(who, is_dependent, spelling, names)
+    :scan(who) => @scan(who)
     :on_any(pick, action) => @act(Int(pick) % @items.size, action)
     :on_first(action) => @act(0, action)
   }
@@ -269,7 +355,7 @@ fn Model.take_step(edit self, step: Step) {
 
 // ## What everyone is shown
 
-// One item of a list, as the JSON of each of its fields but `created_at`.
+// One item of a list, as the JSON of each of its fields but the time.
 type Fields = Map<Text, Text>
 
 fn quoted(fields: [(Str, Str)]) -> Fields {
@@ -283,7 +369,7 @@ fn Item.as_entry(self, file: File) -> Fields {
   if @thing == :request { fields["is_closed"] = "{@is_closed_in(file)}" }
   if @closed.get(file) is some(some(id)) { fields["answer_id"] = json.quote(id) }
   match file {
-    :own(who) => if @thing == :property { fields["share"] = percentages(@names)[Int(who)] }
+    :own(who) => if @thing == :property { fields["share"] = @share_of(who) }
     :joint => {
       fields["owners"] = json.quote(@names.name)
       fields["is_disputed"] = "{@is_disputed}"
@@ -313,19 +399,32 @@ fn Item.as_question(self, joint: Str) -> Fields {
   ])
 }
 
-// The list has to have just these items, in any order, and each has to have just these fields.
-fn expect_list(browser: TestClient, path: Str, expected: [Fields]) {
+fn Item.as_move(self, joint: Str) -> Fields {
+  quoted([
+    ("item_id", @id),
+    ("file_id", joint.trim_prefix("/files/")),
+    ("kind", @thing.name),
+    ("title", @title),
+    ("to", @names.name),
+    ("by", "pat"),
+  ])
+}
+
+fn read_list(browser: TestClient, path: Str) -> List<Fields> {
   listed = json.decode<List<Map<Text, RawJson>>>(browser.get(path).json_at("items"))
-  shown = listed.map(item => {
+  listed.map(item => {
     var fields = Map<Text, Text>()
     for name, value in item {
-      if name != "created_at" { fields[name] = value.text() }
+      if name is not "created_at" | "moved_at" { fields[name] = value.text() }
     }
 
     fields
   })
+}
 
-  expect by_id(shown) == by_id(expected)
+// The list has to have just these items, in any order, and each has to have just these fields.
+fn expect_list(browser: TestClient, path: Str, expected: [Fields]) {
+  expect by_id(read_list(browser, path)) == by_id(expected)
 }
 
 fn by_id(items: [Fields]) -> List<Fields> { items.sorted_by(item => item.get("id") else "") }
@@ -338,6 +437,7 @@ fn Model.expect_items(self, browser: TestClient, path: Str, file: File) {
 fn Model.compare(self) {
   asked = @items.filter(item => @is_separated and item.is_in_doubt())
   expect_list(preparer(), "/questions", asked.map(item => item.as_question(@joint)))
+  expect read_list(preparer(), "/moves") == @moves
   @expect_items(preparer(), @joint, :joint)
   for who in Who.all {
     (person, file) = (@person(who), @file_of(who))
@@ -491,5 +591,56 @@ test "the server agrees with the model on every action, in every state of a shar
     }
 
     model.compare()
+  })
+}
+
+test "the server agrees with the model on moving every kind of item, from each file and back" {
+  set_time_limit(120s)
+  owner = each(Who.all)
+  with_server(() => {
+    var model = Model.open()
+    for is_late in [false, true] {
+      if is_late { model.separate() }
+      for thing in Thing.all { model.add(owner, thing, :both) }
+      model.scan(owner)
+      model.add(owner, :request, :both)
+      model.answer(model.items.size - 1, owner, Upload { is_by_preparer: true })
+      for who in [Who.ann, :bo, :ann] {
+        for at in 0..model.items.size {
+          model.move(at, who, at)  // Nothing can answer itself.
+          model.move(at, who, none)
+        }
+
+        model.compare()
+        model.compare_documents()
+      }
+    }
+  })
+}
+
+test "the server agrees with the model on moving an answer, in every state of a shared request" {
+  set_time_limit(120s)
+  (owners, is_disputed) = (each(Names.first, :second, :both), each(false, true))
+  with_server(() => {
+    var cases = List<(Who, Action, Bool)>()
+    for (who, other) in [(Who.ann, Who.bo), (Who.bo, Who.ann)] {
+      for past in [Action.reopen(other), :answer(other), :close(other)] {
+        cases += [(who, past, false), (who, past, true)]
+      }
+    }
+
+    var model = Model.open()
+    for _ in cases { model.add(:ann, :request, :both) }
+    model.separate()
+    for at, (who, past, answers_again) in cases {
+      model.answer(at, who, Upload { is_by_preparer: true })
+      model.act(at, past)
+      model.decide(at, owners)
+      if is_disputed { model.dispute(at) }
+      model.move_answer(at, who, answers_again)
+    }
+
+    model.compare()
+    model.compare_documents()
   })
 }
