@@ -7,7 +7,7 @@ import server/scenarios { Reply }
 import server/two_worlds
 import ./practice {
   Person, add_named, add_property, couple, outcome, try_set_closed, preparer, separated, try_decide,
-  try_dispute, with_server,
+  try_dispute, try_move, try_move_as_answer, with_server,
 }
 
 with scenarios
@@ -73,6 +73,32 @@ test "neither client can tell that anything was added to the other's file" {
   })
 }
 
+test "neither client can tell that items were moved away and back" {
+  set_time_limit(10m)
+  two_worlds.run(with_server, worlds => {
+    (wife, husband) = couple()
+    deed = add_named(wife.file, "request", "Deed", "both")
+    (ann, bo) = separated(wife, husband)
+    paper = ann.via_preparer().upload("Scan", "&answers={deed}")
+    flat = add_property(ann.file, "Flat", `{"first":40,"others":60}`)
+
+    _ = worlds.secretly(owner: preparer(), outsiders: [ann.browser, bo.browser], () => {
+      for file in [ann.file, bo.file] {
+        expect try_move_as_answer(file, paper, deed).status() == 204
+        expect try_move(file, flat).status() == 204
+      }
+
+      preparer().get("/moves")
+    })
+
+    for Person { browser, file, .. } in [ann, bo] {
+      _ = try_dispute(browser, file, flat)
+      _ = browser.put("{file}/requests/{deed}", `{"is_closed":false}`)
+      _ = browser.put("{file}/items/{paper}/decision", `{"owners":"first"}`)
+    }
+  })
+}
+
 test "a client whose file is full takes no room from the other" {
   set_time_limit(120s)
   is_ann_moving = each(true, false)
@@ -90,6 +116,15 @@ test "a client whose file is full takes no room from the other" {
     expect tasks.map_index(2, _ => mover.try_upload("Last").status()).sorted() == [201, 409]
     expect mover.try_upload("More").status() == 409
     expect other.try_upload("Lease").status() == 201
+
+    // A moved item takes room in its new file, and leaves room in its old one.
+    kim = add_named(other.file, "dependent", "Kim", "nobody")
+    job = mover.browser.get("{mover.file}/items?kind=income&limit=1").text_at("items.0.id")
+    expect try_move(other.file, kim).status() == 409 and other.titles() == "Kim, Lease"
+    expect try_move(mover.file, job).status() == 204
+    for_the_last_place =
+      tasks.all(() => try_move(other.file, kim).status(), () => mover.try_upload("More").status())
+    expect for_the_last_place is (204, 409) | (409, 201)
   })
 }
 
