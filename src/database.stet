@@ -262,28 +262,35 @@ pub Migrations is db.Schema {
         """,
     ),
 
-    // An item only changes files by a move that's allowed, and whose record is then kept.
-    db_rules.on_update(
-      "move_is_allowed",
-      "item",
+    // An item only changes files by a move that's allowed and whole, and whose entry is then kept.
+    // This is a trigger since, as a rule, it would add to the cost of every filing and separation.
+    db.step(
+      "check_moves",
       """
-        new.is_from_preparer = old.is_from_preparer
-          and (new.file_id = old.file_id
-            or ((old.kind <> 'document' or old.is_from_preparer)
-              and exists (
+        create function check_move() returns trigger language plpgsql as $$
+          begin
+            if new.is_from_preparer <> old.is_from_preparer
+              or (old.kind = 'document' and not old.is_from_preparer)
+              or not exists (
                 select 1 from file source join file target on target.joint_id = source.joint_id
-                where source.id = old.file_id and target.id = new.file_id)))
-        """,
-    ),
-    db_rules.on_update(
-      "move_is_whole",
-      "item",
-      """
-        new.file_id = old.file_id or exists (
-          select 1 from filing join file on file.id = filing.file_id
-          where filing.item_id = new.id and file.id = new.file_id and file.side = new.owners
-            and file.side = (
-              select move.to_side from move where move.item_id = new.id order by move.id desc limit 1))
+                where source.id = old.file_id and target.id = new.file_id)
+            then
+              raise check_violation using constraint = 'move_is_allowed';
+            end if;
+            if not exists (
+              select 1 from filing join file on file.id = filing.file_id
+              where filing.item_id = new.id and file.id = new.file_id and file.side = new.owners
+                and file.side = (
+                  select move.to_side from move where move.item_id = new.id order by move.id desc limit 1))
+            then
+              raise check_violation using constraint = 'move_is_whole';
+            end if;
+            return null;
+          end $$;
+        create constraint trigger check_move after update on item
+          deferrable initially deferred for each row
+          when (new.file_id <> old.file_id or new.is_from_preparer <> old.is_from_preparer)
+          execute function check_move()
         """,
     ),
     db_rules.on_update("move_is_final", "move", "false"),

@@ -251,7 +251,7 @@ test "the database refuses half a move, and any change to the record" {
     expect move_all_to(bo.id, [:entry]).contains("move_is_whole")
     expect move_all_to(bo.id, [:owner]).contains("move_is_whole")
     expect move_all_to(bo.id, [:old_filing]).contains("item_is_sorted")
-    expect move_all_to(bo.id, [:new_filing]).contains("document_is_reachable")
+    expect move_all_to(bo.id, [:new_filing]).contains("move_is_whole")
     expect move_all_to(bo.id) == "saved"
 
     expect outcome("update move set moved_by = 'quinn'").contains("move_is_final")
