@@ -32,6 +32,12 @@ fn origin_of(edit tx: Tx, file: InFile, id: Uuid) -> Origin {
 }
 
 fn check_may_move(item: Filed, origin: Origin) {
+  claim succeeds == match origin {
+    :joint_file => false
+    :preparer => not item.is_closed
+    :client_or_unknown => item.kind != :document and not item.is_closed
+  }
+
   if origin == :joint_file {
     fail error.conflict("that came from the joint file, so it can't be moved", code: "from_joint")
   }
@@ -50,9 +56,19 @@ fn check_may_move(item: Filed, origin: Origin) {
 data Wanted is Json { answers: Uuid? = none }
 
 fn move_item(preparer: PreparerInBoth, edit tx: Tx, id: Uuid, wanted: Wanted) {
+  // The former partner is never handed a client's upload, or anything from the joint file.
+  claim before hand_over(_, _, handed) {
+    any origin_of(_, file, item_id) returned origin {
+      file.id == preparer.from.id
+        and item_id == handed.id
+        and origin != :joint_file
+        and (origin == :preparer or handed.kind != :document)
+    }
+  }
+
   (from, to) = (preparer.from, preparer.to)
   item = error.found(tx.find<Filed>(from.items(), id))
-  check_may_move(item, origin_of(edit tx, from, id))
+  check_may_move(item, origin_of(edit tx, from, item.id))
   if wanted.answers is not none and item.kind != :document {
     fail error.bad_request("only a document can answer a request")
   }

@@ -45,7 +45,15 @@ pub fn Shares.of(self, side: Side) -> Percent {
 }
 
 // Gives each client the other's share.
-pub fn Shares.swapped(self) -> Shares { Shares { first: @second, second: @first, others: @others } }
+pub fn Shares.swapped(self) -> Shares {
+  claim result.first == @second and result.second == @first and result.others == @others
+
+  // One client's property becomes the other's alone, and still totals 100.
+  claim (@owners() == some(:first)) == (result.owners() == some(:second))
+  claim (@owners() == some(:second)) == (result.owners() == some(:first))
+
+  Shares { first: @second, second: @first, others: @others }
+}
 
 // Returns the clients who have a share, or none if these can't be the shares of a client's
 // property.

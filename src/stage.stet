@@ -38,6 +38,9 @@ pub fn Stage.owners_of_new_item(self, named: Owners) -> Owners {
 
 // Whether such a request belongs on this file's list of what's owed, while it has no answer.
 pub fn Stage.owes(self, owners: Owners, is_disputed: Bool) -> Bool {
+  claim if self == :own(:first) { result == (owners is :first | :both and not is_disputed) }
+  claim if self == :own(:second) { result == (owners is :second | :both and not is_disputed) }
+
   match self {
     :joint => true
     :separated => false
