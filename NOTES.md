@@ -1,7 +1,8 @@
 # Notes
 
 ## Open questions
-- **What should be done about a document that the preparer misfiled before moves existed?** Nothing recorded who uploaded it, so it counts as a client's and can't be moved. That includes the lease in the ticket, which Ann can still download. Kim can be moved, since only preparers add dependents.
+- **Should a title that's corrected in one client's own file reach their former partner?** For an item from the joint file, that would break rule 2, as with "Deed, send to 4 Elm Street". So the partner keeps the title that they had, even if they only get the item by a later decision. To correct it for both, use the joint file.
+- **May a correction give two dependents the same title?** The ticket lists no such refusal, but rule 8 forbids it, so it gets 409 `duplicate_dependent`.
 
 ## Rules that must always hold
 1. No document is lost: at least one of us can always open it.
@@ -17,13 +18,17 @@
 11. No move ever gives my former partner something that I uploaded.
 12. Whatever is added after we separate is in exactly one of our two files at every moment, even when moves and other writes come at once.
 13. A move happens completely, with its entry in the record, or not at all.
+14. Correcting a title never changes who has an item, who owes it, its shares or its bytes.
+15. Only a preparer can change a title.
 
 ## Other rules
 - Until they separate, both clients see all of the joint file's items, and owe all of its open requests. Neither is ever shown the other's email, phone or address.
 - An item counts as disputed if either client or the preparer has marked it so, if it names no owner, or if it's a dependent who names both clients.
 - While the preparer decides, a document stays with its named owners, or with both clients if it names none. A property keeps its recorded shares. An income source or a request is in neither file, like a dependent.
 - In comparing dependents' titles, any whitespace is a space, and an accented letter is the same whether it's typed as one character or two. Case follows Unicode's default rules, so "ß" matches "SS", and Turkish "ı" doesn't match "I".
-- Duplicate dependents that a file already holds stay, and each is sorted by its own owners.
+- Duplicate dependents that a file already holds stay, and each is sorted by its own owners. A correction may still change the case or spacing of their titles.
+- A dependent's old title is free once it's corrected, unless it's kept for the former partner, who could still be given that dependent.
+- The joint file and the questions show an item's latest title, whichever file it was corrected in. A correction in the joint file reaches both clients, even if it's the title that's already shown there.
 - An answer takes its request's owners and mark once, as it's uploaded. A later dispute or decision about the request doesn't change a saved document.
 - An answer is marked as disputed only if its request was marked, and not if that only names no owner.
 - In a joint file, a paper of one client alone may answer a request for both, and closes it for both.
@@ -38,6 +43,7 @@
 - A joint return that's already saved stays one, whoever uploaded it.
 - A joint return that turns up after the separation isn't shared. The preparer can upload it to each client's own file as a document.
 - Nothing is deleted, not even a document that was uploaded to the wrong couple's file.
+- A document with no record of who uploaded it counts as a client's, and can't be moved.
 - Moving a paper back doesn't close the request that it once answered, unless that move names it in `answers`.
 - `GET /moves?file_id=` lists nothing for an id that isn't a joint file's.
 - Every preparer can reach every file.
