@@ -295,5 +295,18 @@ pub Migrations is db.Schema {
     ),
     db_rules.on_update("move_is_final", "move", "false"),
     db_rules.on_delete("move_is_kept", "move", "false"),
+
+    // An entry has its own copy of the title. None could be corrected before this, so the old
+    // entries take their items'. The rule that an entry is final is lifted just for that.
+    db_rules.drop("move_is_final"),
+    db.step(
+      "record_moved_titles",
+      """
+        alter table move add title text;
+        update move set title = item.title from item where item.id = move.item_id;
+        alter table move alter title set not null
+        """,
+    ),
+    db_rules.on_update("move_stays_final", "move", "false"),
   ]
 }

@@ -205,13 +205,13 @@ fn move_all_to(client_id: Str, skipped: [MovePart] = []) -> Text {
       moved as (
         update item set file_id = target.id,
           owners = case when {skipped.has(:owner)} then owners else 'second' end
-        from target returning item.id),
+        from target returning item.id, item.title),
       unfiled as (delete from filing where not {skipped.has(:old_filing)}),
       filed as (
         insert into filing (file_id, item_id)
         select target.id, moved.id from target, moved where not {skipped.has(:new_filing)})
-    insert into move (item_id, file_id, to_side, moved_by, moved_at)
-    select moved.id, target.joint_id, target.side, 'pat', now() from target, moved
+    insert into move (item_id, file_id, title, to_side, moved_by, moved_at)
+    select moved.id, target.joint_id, moved.title, target.side, 'pat', now() from target, moved
     where not {skipped.has(:entry)}
     """)
 }
@@ -254,7 +254,7 @@ test "the database refuses half a move, and any change to the record" {
     expect move_all_to(bo.id, [:new_filing]).contains("move_is_whole")
     expect move_all_to(bo.id) == "saved"
 
-    expect outcome("update move set moved_by = 'quinn'").contains("move_is_final")
+    expect outcome("update move set moved_by = 'quinn'").contains("move_stays_final")
     expect outcome("delete from move").contains("move_is_kept")
   })
 }
@@ -292,6 +292,29 @@ test "an upgrade takes a wrongly reopened request off the client's list, and not
     ann = signed_in("ann", clients.text_at("items.0.id"))
     bo = signed_in("bo", clients.text_at("items.1.id"))
     expect ann.owed() == "Deed, W-2" and bo.owed() == "Deed" and bo.titles() == "Deed, Passport"
+  })
+}
+
+// Each client has an income source that was moved to them, and whose title is their side.
+const old_moves: Sql = """
+  with joint as (insert into file (separated_at) values (now()) returning id),
+    own as (
+      insert into file (joint_id, side)
+      select id, side from joint, unnest(array['first', 'second']) side returning id, side),
+    clients as (insert into client (file_id, side, name) select id, side, side from own),
+    added as (
+      insert into item (file_id, kind, title, owners, first_share, second_share, others_share)
+      select id, 'income', side, side, 0, 0, 0 from own returning file_id, id, owners),
+    filed as (insert into filing (file_id, item_id) select file_id, id from added)
+  insert into move (item_id, file_id, to_side, moved_by, moved_at)
+  select added.id, joint.id, owners, 'pat', now() from added, joint order by owners
+  """
+
+test "an upgrade gives each entry in the record of moves its item's title" {
+  with_old_database(30, [old_moves], () => {
+    record = preparer().get("/moves")
+    expect record.text_at("items.0.title") == "first"
+    expect record.text_at("items.1.title") == "second"
   })
 }
 

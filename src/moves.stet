@@ -81,7 +81,7 @@ fn move_item(preparer: PreparerInBoth, edit tx: Tx, id: Uuid, wanted: Wanted) {
 
   hand_over(edit tx, preparer, item)
   if wanted.answers is some(request_id) { requests.answer(edit tx, to, request_id, id) }
-  record_move(edit tx, preparer, id)
+  record_move(edit tx, preparer, item)
 }
 
 // Leaves the item's rows as if it had been added to the other file.
@@ -101,11 +101,13 @@ fn hand_over(edit tx: Tx, preparer: PreparerInBoth, item: Filed) {
 // ## The record
 
 // now() would be when the transaction began, which may be before a move that it then waited for.
-fn record_move(edit tx: Tx, preparer: PreparerInBoth, id: Uuid) {
+fn record_move(edit tx: Tx, preparer: PreparerInBoth, item: Filed) {
   :own(side) = preparer.to.stage else panic("a file that came from a joint file is a client's own")
   tx.execute("""
-    insert into {access.all_moves(preparer.staff)} (item_id, file_id, to_side, moved_by, moved_at)
-    values ({id}, {preparer.joint_id}, {side}, {preparer.staff.id}, clock_timestamp())
+    insert into {access.all_moves(preparer.staff)}
+      (item_id, file_id, title, to_side, moved_by, moved_at)
+    values ({item.id}, {preparer.joint_id}, {item.title}, {side}, {preparer.staff.id},
+      clock_timestamp())
     """)
 }
 
@@ -132,7 +134,7 @@ data Filter is http.Query { file_id: Uuid? = none }
 
 fn list_moves(preparer: Preparer, edit tx: Tx, filter: Filter, paging: Paging) -> Page<Moved> {
   var rows: sql.Rows<Moved> = """
-    select move.*, item.kind, item.title
+    select move.*, item.kind
     from {access.all_moves(preparer)} join {access.all_items(preparer)} on item.id = move.item_id
     """
   if filter.file_id is some(file_id) { rows = rows.where("file_id = {file_id}") }
