@@ -169,6 +169,22 @@ pub PreparerInBoth is verbs.Caller<Text> {
   }
 }
 
+// A preparer in any file, whose write locks the joint file first. So it may change an item that
+// came from there.
+pub check PreparerWithJoint { pub readonly preparer: PreparerInFile }
+
+pub PreparerWithJoint is verbs.Caller<Text> {
+  checks = ["preparer"]
+  fn admit(take by: Preparer, given: FilePath, edit tx: Tx) -> PreparerWithJoint {
+    if error.found(tx.find<FileRow>(Files.rows(), given.file)).joint_id is some(joint_id) {
+      _ = load_file(edit tx, joint_id, by)
+    }
+
+    file = load_file(edit tx, given.file, by)
+    PreparerWithJoint { preparer: PreparerInFile { staff: by, file } }
+  }
+}
+
 pub fn InFile.is_preparer(self) -> Bool { @staff is not none }
 
 pub fn InFile.as_preparer(self) -> PreparerInFile {
@@ -197,7 +213,7 @@ pub type Items {}
 
 Items is tables.Shared {
   name = "item"
-  fixed = ["kind", "title", "is_from_preparer"]
+  fixed = ["kind", "is_from_preparer"]
 }
 
 pub type Filings {}

@@ -155,6 +155,7 @@ fn set_up_couple(name: Str) -> Customer {
       "POST /files/:file/items",
       "/files/:file/items/:id/decision",
       "/files/:file/items/:id/move",
+      "/files/:file/items/:id/title",
       "/files/:file/requests/:id",
       "/files/:file/separation",
     ],

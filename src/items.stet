@@ -66,12 +66,7 @@ pub fn add(
 
   owners = file.stage.owners_of_new_item(named)
   check_room(edit tx, file)
-  if kind == :dependent and has_dependent(edit tx, file.as_preparer(), title) {
-    fail error.conflict(
-      "this couple already has that dependent, so use a different title for a different person",
-      code: "duplicate_dependent",
-    )
-  }
+  if kind == :dependent { check_no_duplicate(edit tx, file.as_preparer(), title) }
 
   id = row.required(tx.execute_one<Uuid>("""
     insert into {file.items_added()}
@@ -92,9 +87,9 @@ pub fn check_room(edit tx: Tx, file: InFile) {
 
 data Dependent is Row { id: Uuid, title: Text }
 
-// Whether the couple has a dependent of that title. This isn't left to a unique index, since older
+// Fails if the couple has a dependent of that title. This isn't left to a unique index, since older
 // files may hold duplicates, and what Postgres knows of accented letters depends on its locale.
-fn has_dependent(edit tx: Tx, preparer: PreparerInFile, title: Str) -> Bool {
+pub fn check_no_duplicate(edit tx: Tx, preparer: PreparerInFile, title: Str) {
   key = title_key(title)
   dependents = preparer.lock_dependents(edit tx)
 
@@ -102,14 +97,20 @@ fn has_dependent(edit tx: Tx, preparer: PreparerInFile, title: Str) -> Bool {
   var wanted = db.PageRequest { limit: 1000 }
   loop {
     page = tx.page<Dependent>(dependents, "id", wanted)
-    if page.items.any(dependent => title_key(dependent.title) == key) { return true }
-    if page.next is none { return false }
+    if page.items.any(dependent => title_key(dependent.title) == key) {
+      fail error.conflict(
+        "this couple already has that dependent, so use a different title for a different person",
+        code: "duplicate_dependent",
+      )
+    }
+
+    if page.next is none { return }
     wanted.after = page.next
   }
 }
 
 // Titles that differ only in case or spacing have the same key.
-fn title_key(title: Str) -> Text { unicode.name_key(unicode.words(title).join(" ")) }
+pub fn title_key(title: Str) -> Text { unicode.name_key(unicode.words(title).join(" ")) }
 
 // ## Listing
 

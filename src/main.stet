@@ -16,6 +16,7 @@ import ./items
 import ./moves
 import ./requests
 import ./separation
+import ./titles
 
 fn add_routes(edit router: http.Router<Text>) {
   files.add_routes(edit router)
@@ -26,6 +27,7 @@ fn add_routes(edit router: http.Router<Text>) {
   separation.add_routes(edit router)
   disputes.add_routes(edit router)
   moves.add_routes(edit router)
+  titles.add_routes(edit router)
   router.health("/healthz", () => true)
 }
 

@@ -4,36 +4,13 @@ import time
 import server/scenarios { Reply, wait }
 import server/test_db
 import ./practice {
-  Person, add_named, add_property, colleague, couple, open_questions, outcome, preparer, separated,
-  try_add_named, try_decide, try_dispute, try_move, try_move_as_answer, try_set_closed, with_server,
+  add_named, add_property, colleague, couple, entries, expect_conflict, former_couple, moves_of,
+  open_questions, outcome, preparer, separated, try_add_named, try_decide, try_dispute, try_move,
+  try_move_as_answer, try_set_closed, with_server,
 }
 
 with scenarios
 with Keys, KeyChecks = FakeKeys.with_keys([("DATABASE_URL", "".bytes)])
-
-// Returns the joint file's path, Ann and Bo.
-fn former_couple() -> (Text, Person, Person) {
-  (wife, husband) = couple()
-  (ann, bo) = separated(wife, husband)
-  (wife.file, ann, bo)
-}
-
-fn entries(person: Person, query: Str = "") -> Reply {
-  person.browser.get("{person.file}/items{query}")
-}
-
-// A couple's record, in order, as in "Lease to second by pat".
-fn moves_of(joint: Str) -> List<Text> {
-  reply = preparer().get("/moves?file_id={joint.trim_prefix("/files/")}")
-  List.filled_by(reply.int_at("items.size"), i => {
-    (title, to) = (reply.text_at("items.{i}.title"), reply.text_at("items.{i}.to"))
-    "{title} to {to} by {reply.text_at("items.{i}.by")}"
-  })
-}
-
-fn expect_conflict(reply: Reply, code: Str) {
-  expect reply.status() == 409 and reply.body.contains(json.quote(code))
-}
 
 test "a document is moved to the former partner's file, and back" {
   with_server(() => {

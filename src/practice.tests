@@ -142,3 +142,31 @@ pub fn try_move_as_answer(file: Str, id: Str, request: Str) -> Reply {
 }
 
 pub fn open_questions() -> Text { titles_at(preparer(), "/questions") }
+
+pub fn try_correct(file: Str, id: Str, title: Str) -> Reply {
+  preparer().put("{file}/items/{id}/title", json.object().put("title", title).finish())
+}
+
+// Returns the joint file's path, Ann and Bo.
+pub fn former_couple() -> (Text, Person, Person) {
+  (wife, husband) = couple()
+  (ann, bo) = separated(wife, husband)
+  (wife.file, ann, bo)
+}
+
+pub fn entries(person: Person, query: Str = "") -> Reply {
+  person.browser.get("{person.file}/items{query}")
+}
+
+// A couple's record, in order, as in "Lease to second by pat".
+pub fn moves_of(joint: Str) -> List<Text> {
+  reply = preparer().get("/moves?file_id={joint.trim_prefix("/files/")}")
+  List.filled_by(reply.int_at("items.size"), i => {
+    (title, to) = (reply.text_at("items.{i}.title"), reply.text_at("items.{i}.to"))
+    "{title} to {to} by {reply.text_at("items.{i}.by")}"
+  })
+}
+
+pub fn expect_conflict(reply: Reply, code: Str) {
+  expect reply.status() == 409 and reply.body.contains(json.quote(code))
+}

@@ -1,0 +1,146 @@
+import keys { FakeKeys }
+import server/scenarios { wait }
+import ./practice {
+  add_named, add_property, couple, entries, expect_conflict, former_couple, moves_of,
+  open_questions, outcome, preparer, separated, try_add_named, try_correct, try_decide, try_move,
+  with_server,
+}
+
+with scenarios
+with Keys, KeyChecks = FakeKeys.with_keys([("DATABASE_URL", "".bytes)])
+
+fn correct(file: Str, id: Str, title: Str) { expect try_correct(file, id, title).status() == 204 }
+
+test "a corrected request keeps its id, its time and its place in the list" {
+  with_server(() => {
+    (ann, bo) = couple()
+    form = add_named(ann.file, "request", "1099 for 2025", "both")
+    wait(1m)
+    _ = add_named(ann.file, "request", "Deed", "both")
+    before = ann.browser.get("/me/owed").body
+    wait(1m)
+    for _ in 0..2 { correct(ann.file, form, "1099 for 2026") }
+
+    for person in [ann, bo] {
+      owed = person.browser.get("/me/owed")
+      expect owed.body == before.replace("1099 for 2025", "1099 for 2026")
+      expect owed.text_at("items.0.title") == "1099 for 2026"
+      expect owed.text_at("items.1.title") == "Deed"
+    }
+  })
+}
+
+test "a client's upload and the request that it closed are corrected" {
+  with_server(() => {
+    (_, ann, _) = former_couple()
+    request = add_named(ann.file, "request", "W2", "first")
+    paper = ann.upload("IMG_2041", "&answers={request}")
+    correct(ann.file, paper, "W-2.pdf")
+    correct(ann.file, request, "W-2")
+
+    expect ann.titles() == "W-2, W-2.pdf" and ann.owed() == ""
+    expect entries(ann, "?kind=request").text_at("items.0.answer_id") == paper
+    expect ann.download(paper).body == "the pages of IMG_2041"
+    expect ann.download(paper).header("content-disposition").contains("W-2.pdf")
+  })
+}
+
+test "a corrected dependent is still asked about" {
+  with_server(() => {
+    (wife, husband) = couple()
+    sam = add_named(wife.file, "dependent", "Sma", "both")
+    (ann, bo) = separated(wife, husband)
+    correct(wife.file, sam, "Sam")
+
+    asked = preparer().get("/questions")
+    expect asked.int_at("items.size") == 1 and asked.text_at("items.0.title") == "Sam"
+    expect asked.text_at("items.0.question") == "claimed_by_both"
+    expect ann.titles() == "" and bo.titles() == ""
+    expect try_decide(wife.file, sam, `{"owners":"second"}`) == 204 and bo.titles() == "Sam"
+  })
+}
+
+test "a correction in a separated joint file reaches both clients" {
+  with_server(() => {
+    (wife, husband) = couple()
+    past = wife.via_preparer().upload("Return", "&is_joint_return=true")
+    house = add_property(wife.file, "Huose", `{"first":60,"second":40}`)
+    (ann, bo) = separated(wife, husband)
+    correct(wife.file, past, "Return 2025")
+    correct(wife.file, house, "House")
+
+    for (person, share) in [(ann, "60.00"), (bo, "40.00")] {
+      expect person.titles() == "House, Return 2025"
+      expect person.download(past).body == "the pages of Return"
+      expect entries(person, "?kind=property").json_at("items.0.share") == share
+    }
+  })
+}
+
+test "a correction goes with a moved item, and leaves the record of earlier moves alone" {
+  with_server(() => {
+    (joint, ann, bo) = former_couple()
+    scan = ann.via_preparer().upload("Scan")
+    expect try_move(ann.file, scan).status() == 204
+    correct(bo.file, scan, "Lease")
+    expect try_move(bo.file, scan).status() == 204
+
+    expect ann.titles() == "Lease" and bo.titles() == ""
+    expect moves_of(joint) == ["Scan to second by pat", "Lease to first by pat"]
+  })
+}
+
+test "a correction needs a preparer, a title and a file that has the item" {
+  with_server(() => {
+    (joint, ann, bo) = former_couple()
+    receipt = ann.upload("Receipt")
+    path = "{ann.file}/items/{receipt}/title"
+    expect ann.browser.put(path, `{"title":"Mine"}`).status() == 403
+    expect preparer().put(path, `{}`).status() == 400
+    for title in ["   ", "é".repeat(201), "a\u{0}b"] {
+      expect try_correct(ann.file, receipt, title).status() == 400
+    }
+
+    for file in [bo.file, joint] { expect try_correct(file, receipt, "Bill").status() == 404 }
+    expect ann.titles() == "Receipt"
+
+    correct(ann.file, receipt, "é".repeat(200))
+    expect ann.titles() == "é".repeat(200)
+  })
+}
+
+// ## One entry for each dependent
+
+test "a correction can't give a dependent the title of another in any of the couple's files" {
+  with_server(() => {
+    (wife, husband) = couple()
+    sam = add_named(wife.file, "dependent", "Sam", "both")
+    (ann, bo) = separated(wife, husband)
+    kim = add_named(ann.file, "dependent", "Kim", "first")
+    lou = add_named(bo.file, "dependent", "Lou", "second")
+    expect_conflict(try_correct(wife.file, sam, "Kim"), "duplicate_dependent")
+    expect_conflict(try_correct(ann.file, kim, " LOU "), "duplicate_dependent")
+    expect_conflict(try_correct(bo.file, lou, "sam"), "duplicate_dependent")
+    expect (open_questions(), ann.titles(), bo.titles()) is ("Sam", "Kim", "Lou")
+
+    // Its own title, one that was given up and another kind of item's are all free.
+    correct(ann.file, add_named(ann.file, "income", "Job", "first"), "Sam")
+    _ = add_named(ann.file, "income", "Kit", "first")
+    for title in ["Kim", "KIM", "Kit"] { correct(ann.file, kim, title) }
+    correct(bo.file, lou, "Kim")
+    expect ann.titles() == "Kit, Kit, Sam" and bo.titles() == "Kim"
+  })
+}
+
+test "a dependent whom a file already holds twice can be corrected, but not back again" {
+  with_server(() => {
+    (ann, _) = couple()
+    _ = add_named(ann.file, "dependent", "Sam", "first")
+    twin = add_named(ann.file, "dependent", "Twin", "second")
+    expect outcome("update item set title = 'Sam'") == "saved"
+
+    for title in ["Sam", "SAM", "Sam Jr"] { correct(ann.file, twin, title) }
+    expect_conflict(try_correct(ann.file, twin, "Sam"), "duplicate_dependent")
+    expect ann.titles() == "Sam, Sam Jr"
+  })
+}
