@@ -12,6 +12,7 @@ limits src/main.stet
   // Clients only come in through the callers in src/access, where their writes are counted.
   only src/access may use http.SignedIn.admit, http.MaybeStaff.admit, http.IfSignedIn.admit
 
-  // Only a separation, a dispute, a decision or a move changes what two files have at once.
+  // Only a separation, a dispute, a decision, a move or a correction changes two files at once.
   only src/separation may use src/access.all_filings
   only src/moves may use src/access.PreparerInBoth.items_to_move
+  only src/titles may use src/access.PreparerWithJoint.items_to_correct

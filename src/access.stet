@@ -272,11 +272,20 @@ pub data Filed {
 
 pub Filed is Row
 
+type ShownTitle {}
+
 // All that the file has, wherever it was added. Don't join this to the filings again. Until
 // Postgres has statistics on a new file, that can take time in the square of the file's size.
 pub fn InFile.items(self) -> sql.Rows<Filed> {
+  title: sql.Fragment<ShownTitle> = match @stage {
+    :own(:first) => "coalesce(item.first_title, item.title)"
+    :own(:second) => "coalesce(item.second_title, item.title)"
+    :joint | :separated => "item.title"
+  }
+
   """
-    select item.*, filing.is_closed, filing.answer_id
+    select item.id, item.kind, {title} as title, item.created_at, item.owners, item.is_disputed,
+      item.first_share, item.second_share, item.others_share, filing.is_closed, filing.answer_id
     from {@filings()} join {Items.rows()} on item.id = filing.item_id
     """
 }
@@ -288,6 +297,11 @@ pub fn InFile.items_added(self) -> sql.Writable<Items, sql.Everyone> {
 // This is the only way to change an item's file.
 pub fn PreparerInBoth.items_to_move(self) -> sql.Writable<Items, sql.Everyone> {
   Items.rows().restrict_to("file_id = {@from.id}", after_write: "file_id = {@to.id}")
+}
+
+// All that the file has, including what came from the joint file.
+pub fn PreparerWithJoint.items_to_correct(self) -> sql.Writable<Items, sql.Everyone> {
+  Items.rows().where("id in (select filing.item_id from {@preparer.file.filings()})")
 }
 
 pub fn InFile.contents(self) -> sql.Rows<Contents> {

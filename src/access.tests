@@ -6,8 +6,8 @@ import server/access_test { Customer }
 import server/scenarios { Reply }
 import server/two_worlds
 import ./practice {
-  Person, add_named, add_property, couple, outcome, try_set_closed, preparer, separated, try_decide,
-  try_dispute, try_move, try_move_as_answer, with_server,
+  Person, add_named, add_property, couple, outcome, try_correct, try_set_closed, preparer,
+  separated, try_decide, try_dispute, try_move, try_move_as_answer, with_server,
 }
 
 with scenarios
@@ -29,6 +29,7 @@ fn start_a_new_life(mover: Person, shared_request: Str, unwanted_request: Str) -
   for kind in ["income", "dependent", "request"] { _ = add_named(mover.file, kind, "New", side) }
   _ = add_property(mover.file, "Flat", `{"` + side + `":50,"others":50}`)
   expect try_set_closed(mover.file, unwanted_request, true) == 204
+  expect try_correct(mover.file, shared_request, "Deed, to 4 Elm Street").status() == 204
   mover.browser.put("/me/details", `{"name":"Lee","address":"4 Elm Street"}`)
 }
 

@@ -308,5 +308,10 @@ pub Migrations is db.Schema {
         """,
     ),
     db_rules.on_update("move_stays_final", "move", "false"),
+
+    // A client's own file shows one of these in place of `title`, if that was given in their former
+    // partner's file. An older build would show it to them, so it mustn't start.
+    db.step("keep_titles", "alter table item add first_title text, add second_title text")
+      .block_rollback(),
   ]
 }

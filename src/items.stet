@@ -1,7 +1,6 @@
 // The routes that add a file's items and list them.
 import error
 import json { Json }
-import sql { Row }
 import unicode
 import uuid { Uuid }
 import server/db { Page, Tx }
@@ -13,6 +12,7 @@ import ./access { Filed, InFile, PreparerInFile }
 import ./ownership { Owners, Percent, Shares, Side }
 import ./sorting { Kind }
 import ./stage { Stage }
+import ./titles { Titles }
 
 pub fn add_routes(edit router: http.Router<Text>) {
   router.change("POST /files/:file/items", add_item)
@@ -85,19 +85,24 @@ pub fn check_room(edit tx: Tx, file: InFile) {
   if count >= max_items_per_file { fail error.conflict("this file has too many items") }
 }
 
-data Dependent is Row { id: Uuid, title: Text }
-
-// Fails if the couple has a dependent of that title. This isn't left to a unique index, since older
-// files may hold duplicates, and what Postgres knows of accented letters depends on its locale.
-pub fn check_no_duplicate(edit tx: Tx, preparer: PreparerInFile, title: Str) {
+// Fails if the couple has a dependent of that title, apart from `corrected`. This isn't left to a
+// unique index, since older files may hold duplicates, and what Postgres knows of accented letters
+// depends on its locale.
+pub fn check_no_duplicate(
+  edit tx: Tx,
+  preparer: PreparerInFile,
+  title: Str,
+  corrected: Uuid? = none,
+) {
   key = title_key(title)
   dependents = preparer.lock_dependents(edit tx)
 
   // Comparing three full files' titles at one go would hold up other requests for seconds.
   var wanted = db.PageRequest { limit: 1000 }
   loop {
-    page = tx.page<Dependent>(dependents, "id", wanted)
-    if page.items.any(dependent => title_key(dependent.title) == key) {
+    page = tx.page<Titles>(dependents, "id", wanted)
+    taken = page.items.filter(other => some(other.id) != corrected).flat_map(other => other.all())
+    if taken.any(other => title_key(other) == key) {
       fail error.conflict(
         "this couple already has that dependent, so use a different title for a different person",
         code: "duplicate_dependent",

@@ -1,15 +1,41 @@
 // Correcting an item's title.
 import error
 import json { Json }
+import sql { Row }
 import uuid { Uuid }
 import server/db { Tx }
 import server/http
+import server/row
 import server/verbs { Verbs }
-import ./access { Filed, PreparerWithJoint }
+import ./access { Filed, InFile, PreparerWithJoint }
 import ./items { Title }
 
 pub fn add_routes(edit router: http.Router<Text>) {
   router.change("PUT /files/:file/items/:id/title", correct_title)
+}
+
+// `title` is the latest. If that was given in one client's own file, to an item from the joint
+// file, the other client's field has the title that they keep.
+pub data Titles { id: Uuid, file_id: Uuid, title: Text, first_title: Text?, second_title: Text? }
+pub Titles is Row
+
+// Each title that a file shows, or would show if it were given the item.
+pub fn Titles.all(self) -> List<Text> {
+  [some(@title), @first_title, @second_title].filter_map(title => title)
+}
+
+// The former partner's title is kept even if they don't have the item, since a decision may yet
+// give it to them.
+fn Titles.corrected_in(self, file: InFile, title: Str) -> Titles {
+  var corrected = Titles { ..self, title, first_title: none, second_title: none }
+  if file.stage is :own(side) and @file_id != file.id {
+    match side {
+      :first => corrected.second_title = @second_title else @title
+      :second => corrected.first_title = @first_title else @title
+    }
+  }
+
+  corrected
 }
 
 data Correction is Json { title: Title }
@@ -20,8 +46,9 @@ fn correct_title(caller: PreparerWithJoint, edit tx: Tx, id: Uuid, correction: C
 
   // A file may already hold duplicates, and respelling one doesn't make another.
   if item.kind == :dependent and items.title_key(title) != items.title_key(item.title) {
-    items.check_no_duplicate(edit tx, caller.preparer, title)
+    items.check_no_duplicate(edit tx, caller.preparer, title, corrected: id)
   }
 
-  tx.must_change("update {file.items_added()} set title = {title} where id = {id}")
+  saved = row.required(tx.find<Titles>(caller.items_to_correct(), id))
+  tx.save(caller.items_to_correct(), saved, saved.corrected_in(file, title))
 }

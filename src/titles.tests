@@ -2,8 +2,8 @@ import keys { FakeKeys }
 import server/scenarios { wait }
 import ./practice {
   add_named, add_property, couple, entries, expect_conflict, former_couple, moves_of,
-  open_questions, outcome, preparer, separated, try_add_named, try_correct, try_decide, try_move,
-  with_server,
+  open_questions, outcome, preparer, separated, titles_at, try_add_named, try_correct, try_decide,
+  try_move, with_server,
 }
 
 with scenarios
@@ -109,6 +109,47 @@ test "a correction needs a preparer, a title and a file that has the item" {
   })
 }
 
+// ## An item from the joint file, in a client's own file
+
+test "a correction in one client's file shows everywhere but in their former partner's" {
+  is_in_anns = each(true, false)
+  with_server(() => {
+    (wife, husband) = couple()
+    deed = add_named(wife.file, "request", "Deed", "both")
+    scan = wife.upload("Scan")
+    (ann, bo) = separated(wife, husband)
+    (client, partner) = if is_in_anns { (ann, bo) } else { (bo, ann) }
+    before = entries(partner).body
+    for title in ["Deed, to Elm St", "Deed, to Elm Street"] { correct(client.file, deed, title) }
+    correct(client.file, scan, "Elm.pdf")
+
+    expect client.owed() == "Deed, to Elm Street" and open_questions() == "Elm.pdf"
+    expect titles_at(preparer(), "{wife.file}/items") == client.titles()
+    expect client.download(scan).header("content-disposition").contains("Elm.pdf")
+    expect entries(partner).body == before and partner.owed() == "Deed"
+    expect partner.download(scan).status() == 200 and not partner.download(scan).contains("Elm")
+
+    correct(partner.file, deed, "Deed, to Oak Road")
+    expect client.owed() == "Deed, to Elm Street" and partner.owed() == "Deed, to Oak Road"
+    correct(wife.file, deed, "Deed, to Oak Road")
+    expect client.owed() == "Deed, to Oak Road" and partner.owed() == "Deed, to Oak Road"
+  })
+}
+
+test "a decision doesn't bring a client a correction from their former partner's file" {
+  with_server(() => {
+    (wife, husband) = couple()
+    salary = add_named(wife.file, "income", "Salary", "first")
+    (ann, bo) = separated(wife, husband)
+    expect try_correct(bo.file, salary, "Wages").status() == 404
+    correct(ann.file, salary, "Salary at Acme")
+
+    expect try_decide(wife.file, salary, `{"owners":"second"}`) == 204 and bo.titles() == "Salary"
+    expect try_decide(wife.file, salary, `{"owners":"first"}`) == 204
+    expect ann.titles() == "Salary at Acme"
+  })
+}
+
 // ## One entry for each dependent
 
 test "a correction can't give a dependent the title of another in any of the couple's files" {
@@ -142,5 +183,25 @@ test "a dependent whom a file already holds twice can be corrected, but not back
     for title in ["Sam", "SAM", "Sam Jr"] { correct(ann.file, twin, title) }
     expect_conflict(try_correct(ann.file, twin, "Sam"), "duplicate_dependent")
     expect ann.titles() == "Sam, Sam Jr"
+  })
+}
+
+test "a corrected dependent's old title is taken for as long as the former partner keeps it" {
+  with_server(() => {
+    (wife, husband) = couple()
+    sam = add_named(wife.file, "dependent", "Sam", "first")
+    (ann, bo) = separated(wife, husband)
+    kim = add_named(bo.file, "dependent", "Kim", "second")
+    for title in ["Sammy", "Sam", "Samuel"] { correct(ann.file, sam, title) }
+    for title in ["Sam", "Samuel"] {
+      expect_conflict(try_correct(bo.file, kim, title), "duplicate_dependent")
+      added = try_add_named(preparer(), bo.file, "dependent", title, "second")
+      expect_conflict(added, "duplicate_dependent")
+    }
+
+    expect try_decide(wife.file, sam, `{"owners":"second"}`) == 204 and bo.titles() == "Kim, Sam"
+    correct(wife.file, sam, "Samuel")
+    correct(bo.file, kim, "Sam")
+    expect bo.titles() == "Sam, Samuel"
   })
 }
