@@ -4,8 +4,8 @@ import json { Json, RawJson }
 import keys { FakeKeys }
 import server/scenarios { TestClient }
 import ./practice {
-  Person, add_named, add_property, couple, signed_in, try_separate, try_set_closed, try_decide,
-  try_dispute, preparer, try_add_named, try_move, try_move_as_answer, with_server,
+  Person, add_named, add_property, couple, signed_in, try_correct, try_separate, try_set_closed,
+  try_decide, try_dispute, preparer, try_add_named, try_move, try_move_as_answer, with_server,
 }
 
 with scenarios
@@ -21,6 +21,8 @@ table Who | alone: Names {
 type Thing = income | property | dependent | document | joint_return | request
 
 type File = joint | own(Who)
+
+const every_file: List<File> = [:joint, :own(:ann), :own(:bo)]
 
 // Two of these are the same title just when they have the same `child`.
 table Spelling   | child: Int | title: Str {
@@ -38,7 +40,8 @@ table Spelling   | child: Int | title: Str {
 
 // `is_new` means that it was added after the separation. `closed` has each file where a request is
 // closed, with the id of the paper if one closed it. `moved_share` is the share that a property
-// took with it when it was moved.
+// took with it when it was moved. `title` is the one that it was added with, and `corrections` has
+// each later one, with the file that it was given in.
 data Item {
   id: Text,
   title: Text,
@@ -49,6 +52,25 @@ data Item {
   is_clients_upload: Bool = false,
   closed: Map<File, Text?> = Map(),
   moved_share: Text? = none,
+  corrections: List<(File, Text)> = [],
+}
+
+// Only a move brings a client a title that was given in the other's file.
+fn Item.title_in(self, file: File) -> Text {
+  var title = @title
+  for (given_in, correction) in @corrections {
+    if @is_new or file == :joint or given_in == :joint or given_in == file { title = correction }
+  }
+
+  title
+}
+
+fn Item.is_called(self, spelling: Spelling, file: File) -> Bool {
+  Spelling.all.any(same => same.child == spelling.child and @title_in(file) == same.title)
+}
+
+fn Item.takes_up(self, spelling: Spelling) -> Bool {
+  @thing == :dependent and every_file.any(file => @is_called(spelling, file))
 }
 
 fn Item.is_closed_in(self, file: File) -> Bool { @closed.has(file) }
@@ -153,10 +175,7 @@ fn Model.scan(edit self, who: Who) {
 fn Model.enter(edit self, who: Who, is_dependent: Bool, spelling: Spelling, wanted: Names) {
   thing: Thing = if is_dependent { :dependent } else { :income }
   names = if @is_separated { who.alone } else { wanted }
-  is_taken = Spelling.all.any(same => {
-    same.child == spelling.child
-      and @items.any(item => item.thing == :dependent and item.title == same.title)
-  })
+  is_taken = @items.any(item => item.takes_up(spelling))
 
   title = spelling.title
   reply = try_add_named(preparer(), @person(who).file, thing.name, title, names.name)
@@ -309,6 +328,21 @@ fn Model.move_answer(edit self, at: Int, who: Who, answers_again: Bool) {
   @move(paper, who, if answers_again { at } else { none })
 }
 
+// Until the separation, each `wanted` file is the joint one.
+fn Model.correct(edit self, at: Int, wanted: File, spelling: Spelling) {
+  (file, path) = match wanted {
+    :joint => (File.joint, @joint)
+    :own(who) => (@file_of(who), @person(who).file)
+  }
+
+  item = @items[at]
+  is_taken = item.thing == :dependent
+    and @items.any(other => other.id != item.id and other.takes_up(spelling))
+  status = try_correct(path, item.id, spelling.title).status()
+  expect status == if not item.is_in(file) { 404 } else if is_taken { 409 } else { 204 }
+  if status == 204 { @items[at].corrections.push((file, spelling.title)) }
+}
+
 type Action =
   | dispute
   | decide(Names)
@@ -318,6 +352,7 @@ type Action =
   | reopen(Who)
   | move(Who, u8?)
   | move_answer(Who, Bool)
+  | correct(File, Spelling)
 
 fn Model.act(edit self, at: Int, action: Action) {
   match action {
@@ -329,6 +364,7 @@ fn Model.act(edit self, at: Int, action: Action) {
     :reopen(who) => @set_closed(at, who, false)
     :move(who, answers) => @move(at, who, answers.map(pick => Int(pick) % @items.size))
     :move_answer(who, answers_again) => @move_answer(at, who, answers_again)
+    :correct(file, spelling) => @correct(at, file, spelling)
   }
 }
 
@@ -362,10 +398,10 @@ fn quoted(fields: [(Str, Str)]) -> Fields {
   Map.of(fields, ((name, value)) => (copy name, json.quote(value)))
 }
 
-fn Item.as_owed(self) -> Fields { quoted([("id", @id), ("title", @title)]) }
+fn Item.as_owed(self, file: File) -> Fields { quoted([("id", @id), ("title", @title_in(file))]) }
 
 fn Item.as_entry(self, file: File) -> Fields {
-  var fields = quoted([("id", @id), ("title", @title), ("kind", @thing.name)])
+  var fields = quoted([("id", @id), ("title", @title_in(file)), ("kind", @thing.name)])
   if @thing == :request { fields["is_closed"] = "{@is_closed_in(file)}" }
   if @closed.get(file) is some(some(id)) { fields["answer_id"] = json.quote(id) }
   match file {
@@ -391,7 +427,7 @@ fn Item.as_question(self, joint: Str) -> Fields {
 
   quoted([
     ("id", @id),
-    ("title", @title),
+    ("title", @title_in(:joint)),
     ("kind", @thing.name),
     ("file_id", joint.trim_prefix("/files/")),
     ("owners", @names.name),
@@ -404,7 +440,7 @@ fn Item.as_move(self, joint: Str) -> Fields {
     ("item_id", @id),
     ("file_id", joint.trim_prefix("/files/")),
     ("kind", @thing.name),
-    ("title", @title),
+    ("title", @title_in(:joint)),
     ("to", @names.name),
     ("by", "pat"),
   ])
@@ -445,7 +481,7 @@ fn Model.compare(self) {
     owed = @items.filter(
       item => item.thing == :request and item.is_in(file) and not item.is_closed_in(file)
     )
-    expect_list(person.browser, "/me/owed", owed.map(item => item.as_owed()))
+    expect_list(person.browser, "/me/owed", owed.map(item => item.as_owed(file)))
   }
 }
 
@@ -641,6 +677,34 @@ test "the server agrees with the model on moving an answer, in every state of a 
     }
 
     model.compare()
+    model.compare_documents()
+  })
+}
+
+test "the server agrees with the model on correcting every kind of item, in each file" {
+  set_time_limit(120s)
+  (names, is_disputed) = (each(Names.all), each(false, true))
+  with_server(() => {
+    var model = Model.open()
+    for is_late in [false, true] {
+      if is_late { model.separate() }
+      for thing in Thing.all {
+        model.add(:ann, thing, names)
+        if is_disputed { model.dispute(model.items.size - 1) }
+      }
+
+      model.add(:ann, :request, names)
+      model.answer(model.items.size - 1, :ann)
+    }
+
+    for turn, file in every_file + [File.joint] {
+      for at in 0..model.items.size {
+        model.correct(at, file, Spelling.all[(at + turn) % Spelling.all.size])
+      }
+
+      model.compare()
+    }
+
     model.compare_documents()
   })
 }
