@@ -15,7 +15,7 @@ import ./stage { Stage }
 import ./titles { Titles }
 
 pub fn add_routes(edit router: http.Router<Text>) {
-  router.change("POST /files/:file/items", add_item)
+  router.with(comparing_titles, group => group.change("POST /files/:file/items", add_item))
   router.query("GET /files/:file/items", list_items)
 }
 
@@ -84,6 +84,9 @@ pub fn check_room(edit tx: Tx, file: InFile) {
   count = row.required(tx.one<Int>("select count(*) from {file.items_added()}"))
   if count >= max_items_per_file { fail error.conflict("this file has too many items") }
 }
+
+// A page of dependents who each have two long titles can take more than the usual CPU time.
+pub const comparing_titles = http.Options { cpu: 2s }
 
 // Fails if the couple has a dependent of that title, apart from `corrected`. This isn't left to a
 // unique index, since older files may hold duplicates, and what Postgres knows of accented letters

@@ -11,7 +11,9 @@ import ./access { Filed, InFile, PreparerWithJoint }
 import ./items { Title }
 
 pub fn add_routes(edit router: http.Router<Text>) {
-  router.change("PUT /files/:file/items/:id/title", correct_title)
+  router.with(items.comparing_titles, group => {
+    group.change("PUT /files/:file/items/:id/title", correct_title)
+  })
 }
 
 // `title` is the latest. If that was given in one client's own file, to an item from the joint

@@ -1,7 +1,8 @@
 import keys { FakeKeys }
+import tasks
 import server/scenarios { wait }
 import ./practice {
-  add_named, add_property, couple, entries, expect_conflict, former_couple, moves_of,
+  add_named, add_property, colleague, couple, entries, expect_conflict, former_couple, moves_of,
   open_questions, outcome, preparer, separated, titles_at, try_add_named, try_correct, try_decide,
   try_move, with_server,
 }
@@ -203,5 +204,62 @@ test "a corrected dependent's old title is taken for as long as the former partn
     correct(wife.file, sam, "Samuel")
     correct(bo.file, kim, "Sam")
     expect bo.titles() == "Sam, Samuel"
+  })
+}
+
+// ## Several writes at once
+
+test "a dependent's title goes to just one of two corrections and a new dependent at once" {
+  with_server(() => {
+    (wife, husband) = couple()
+    sam = add_named(wife.file, "dependent", "Sam", "both")
+    (ann, bo) = separated(wife, husband)
+    lou = add_named(ann.file, "dependent", "Lou", "first")
+    statuses = simulate(only: [], () => tasks.map_index(3, i => match i {
+      0 => try_correct(wife.file, sam, "Kim").status()
+      1 => try_correct(ann.file, lou, "Kim").status()
+      else => try_add_named(colleague(), bo.file, "dependent", "Kim", "second").status()
+    }))
+
+    expect (statuses, open_questions(), ann.titles(), bo.titles()) is (
+      [204, 409, 409],
+      "Kim",
+      "Lou",
+      "",
+    )
+      | ([409, 204, 409], "Sam", "Kim", "")
+      | ([409, 409, 201], "Sam", "Lou", "Kim")
+  })
+}
+
+test "each client gets their own correction, when both come at once with a decision" {
+  with_server(() => {
+    (wife, husband) = couple()
+    deed = add_named(wife.file, "request", "Deed", "both")
+    (ann, bo) = separated(wife, husband)
+    statuses = simulate(only: [], () => tasks.map_index(3, i => match i {
+      0 => try_correct(ann.file, deed, "Hers").status()
+      1 => try_correct(bo.file, deed, "His").status()
+      else => try_decide(wife.file, deed, `{"owners":"both"}`)
+    }))
+
+    expect statuses == [204, 204, 204] and ann.owed() == "Hers" and bo.owed() == "His"
+  })
+}
+
+test "an item that's corrected while it's moved is recorded under the title that it went with" {
+  with_server(() => {
+    (joint, ann, bo) = former_couple()
+    scan = ann.via_preparer().upload("Scan")
+    (moved, corrected) = simulate(
+      only: [],
+      () => tasks.all(
+        () => try_move(ann.file, scan).status(),
+        () => try_correct(ann.file, scan, "Lease").status(),
+      ),
+    )
+
+    expect (moved, corrected, bo.titles()) is (204, 204, "Lease") | (204, 404, "Scan")
+    expect moves_of(joint) == ["{bo.titles()} to second by pat"]
   })
 }

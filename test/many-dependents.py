@@ -1,5 +1,5 @@
 #!/usr/bin/env python3
-"""A second dependent of the same title is refused in real races, and among three full files."""
+"""A second dependent of the same title, new or corrected, is refused in real races and among three full files."""
 from concurrent.futures import ThreadPoolExecutor
 
 from serving import PREPARER, call, open_file, send, server, sql, timed
@@ -20,6 +20,13 @@ def add_dependent(file_id, title):
     return status == 201
 
 
+def correct_dependent(file_id, item_id, title):
+    """Returns False if it's refused as a duplicate."""
+    status, reply = send(PREPARER, "PUT", f"/files/{file_id}/items/{item_id}/title", {"title": title})
+    assert status == 204 or (status == 409 and "duplicate_dependent" in str(reply)), (status, reply)
+    return status == 204
+
+
 def leave_room_for_one(file_id, name):
     sql(f"""
         with added as (
@@ -36,6 +43,14 @@ with server():
             own_ids = separate(open_file()["id"])
             assert sum(pool.map(add_dependent, own_ids * 2, ["Zoë", "ZOË", " zoë", "Zoë "])) == 1
 
+    with timed("50 races with corrections"), ThreadPoolExecutor(4) as pool:
+        own_ids = separate(open_file()["id"])
+        item_ids = [call(PREPARER, "POST", f"/files/{id}/items", {"kind": "dependent", "title": id})["id"] for id in own_ids]
+        for n in range(50):
+            titles = [f"Zoë {n}", f"ZOË {n}"]
+            corrected = pool.map(correct_dependent, own_ids, item_ids, titles)
+            assert sum(pool.map(add_dependent, own_ids, titles)) + sum(corrected) == 1
+
     joint_id = open_file()["id"]
     leave_room_for_one(joint_id, f"{LONG_NAME} ours")
     anns_id, bos_id = separate(joint_id)
@@ -45,3 +60,9 @@ with server():
         for whose in ["OURS", "HERS", "HIS"]:
             assert not add_dependent(bos_id, f"{LONG_NAME} {whose} {MAX_ITEMS - 1}")
         assert add_dependent(bos_id, "Kim")
+
+    # This is as if each of the joint file's had been corrected in Ann's file, so it has two titles.
+    sql(f"update item set second_title = replace(title, 'ours', 'kept') where file_id = '{joint_id}'")
+    item_id = call(PREPARER, "GET", f"/files/{bos_id}/items")["items"][0]["id"]
+    with timed("a correction among 40,000 titles"):
+        assert correct_dependent(bos_id, item_id, "ᾇ" * 200)
