@@ -9,6 +9,8 @@ import server/row
 import server/verbs { Verbs }
 import ./access { Filed, InFile, PreparerWithJoint }
 import ./items { Title }
+import ./ownership { Side }
+import ./stage { Stage }
 
 pub fn add_routes(edit router: http.Router<Text>) {
   router.with(items.comparing_titles, group => {
@@ -21,14 +23,38 @@ pub fn add_routes(edit router: http.Router<Text>) {
 pub data Titles { id: Uuid, file_id: Uuid, title: Text, first_title: Text?, second_title: Text? }
 pub Titles is Row
 
+// `InFile.items` does this in SQL.
+spec fn shown(titles: Titles, stage: Stage) -> Text {
+  match stage {
+    :own(:first) => titles.first_title else titles.title
+    :own(:second) => titles.second_title else titles.title
+    :joint | :separated => titles.title
+  }
+}
+
 // Each title that a file shows, or would show if it were given the item.
 pub fn Titles.all(self) -> List<Text> {
+  claim every stage: Stage { result.has(shown(self, stage)) }
+
   [some(@title), @first_title, @second_title].filter_map(title => title)
 }
 
 // The former partner's title is kept even if they don't have the item, since a decision may yet
 // give it to them.
 fn Titles.corrected_in(self, file: InFile, title: Str) -> Titles {
+  claim result.id == @id and result.file_id == @file_id
+  claim shown(result, file.stage) == title and shown(result, :separated) == title
+  claim if @file_id == file.id {
+    every stage: Stage { shown(result, stage) == title }
+  }
+
+  // A former partner is shown nothing new of an item from the joint file.
+  claim every partner: Side {
+    if @file_id != file.id and file.stage is :own(side) and side != partner {
+      shown(result, :own(partner)) == shown(self, :own(partner))
+    }
+  }
+
   var corrected = Titles { ..self, title, first_title: none, second_title: none }
   if file.stage is :own(side) and @file_id != file.id {
     match side {
