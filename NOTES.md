@@ -1,8 +1,7 @@
 # Notes
 
 ## Open questions
-- **Should a title that's corrected in one client's own file reach their former partner?** For an item from the joint file, that would break rule 2, as with "Deed, send to 4 Elm Street". So the partner keeps the title that they had, even if they only get the item by a later decision. To correct it for both, use the joint file.
-- **May a correction give two dependents the same title?** The ticket lists no such refusal, but rule 8 forbids it, so it gets 409 `duplicate_dependent`.
+None.
 
 ## Rules that must always hold
 1. No document is lost: at least one of us can always open it.
@@ -49,4 +48,4 @@
 - Every preparer can reach every file.
 - A client signs in with a token that the preparer hands them. It lasts until it's replaced or the couple separates.
 - A document has from 1 byte to 20 MiB, and a title or a name up to 200 characters. Up to 10,000 items and 1 GiB can be added to a file, not counting what it got from the joint file. A moved item counts only toward the file that it's in now.
-- A client who has sent their limit of writes in the last 24 hours, counting any that were refused, gets 429 for more and can still read. Each copy of the server counts for itself, and a new token or a restart begins the count again.
+- A client who has sent their limit of writes in the last 24 hours, counting any that were refused, gets 429 for more and can still read. A 403 on a preparer's route needn't count as a write. Each copy of the server counts for itself, and a new token or a restart begins the count again.
