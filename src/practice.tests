@@ -147,6 +147,11 @@ pub fn try_correct(file: Str, id: Str, title: Str) -> Reply {
   preparer().put("{file}/items/{id}/title", json.object().put("title", title).finish())
 }
 
+pub fn try_correct_for_both(file: Str, id: Str, title: Str, for_both: Bool = true) -> Reply {
+  body = json.object().put("title", title).put("for_both", for_both).finish()
+  preparer().put("{file}/items/{id}/title", body)
+}
+
 // Returns the joint file's path, Ann and Bo.
 pub fn former_couple() -> (Text, Person, Person) {
   (wife, husband) = couple()

@@ -1,10 +1,10 @@
 import keys { FakeKeys }
 import tasks
-import server/scenarios { wait }
+import server/scenarios { Reply, wait }
 import ./practice {
   add_named, add_property, colleague, couple, entries, expect_conflict, former_couple, moves_of,
   open_questions, outcome, preparer, separated, titles_at, try_add_named, try_correct, try_decide,
-  try_move, with_server,
+  try_correct_for_both, try_dispute, try_move, with_server,
 }
 
 with scenarios
@@ -148,6 +148,54 @@ test "a decision doesn't bring a client a correction from their former partner's
     expect try_decide(wife.file, salary, `{"owners":"second"}`) == 204 and bo.titles() == "Salary"
     expect try_decide(wife.file, salary, `{"owners":"first"}`) == 204
     expect ann.titles() == "Salary at Acme"
+  })
+}
+
+// ## Two titles for one item
+
+// The `title`, `first_title` and `second_title` of a list's only entry, as far as it has them.
+fn titles_of(list: Reply) -> List<Text> {
+  expect list.int_at("items.size") == 1
+  ["title", "first_title", "second_title"]
+    .filter(field => list.body.contains(`"` + field + `":`))
+    .map(field => list.text_at("items.0.{field}"))
+}
+
+fn titles_in(file: Str) -> List<Text> { titles_of(preparer().get("{file}/items")) }
+
+test "the joint file shows that the clients' titles differ, and only corrects both when asked to" {
+  with_server(() => {
+    (wife, husband) = couple()
+    (joint, deed) = (wife.file, add_named(wife.file, "request", "Deed", "both"))
+    (ann, bo) = separated(wife, husband)
+    hers = "Deed, send to 4 Elm St"
+    correct(ann.file, deed, hers)
+
+    expect_conflict(try_correct(joint, deed, hers), "titles_differ")
+    expect_conflict(try_correct_for_both(joint, deed, "Title deed", false), "titles_differ")
+    expect bo.owed() == "Deed" and titles_in(joint) == [hers, hers, "Deed"]
+    expect titles_in(ann.file) == [hers] and titles_of(entries(ann)) == [hers]
+    expect titles_in(bo.file) == ["Deed"] and titles_of(entries(bo)) == ["Deed"]
+
+    expect try_correct_for_both(joint, deed, "Title deed").status() == 204
+    expect ann.owed() == "Title deed" and bo.owed() == "Title deed"
+    expect titles_in(joint) == ["Title deed"]
+    correct(joint, deed, "Deeds")
+  })
+}
+
+test "a question shows the title that's kept for a client who doesn't have the item" {
+  with_server(() => {
+    (wife, husband) = couple()
+    (joint, sam) = (wife.file, add_named(wife.file, "dependent", "Sam", "first"))
+    (ann, bo) = separated(wife, husband)
+    expect try_correct_for_both(ann.file, sam, "Kim").status() == 204
+    expect try_dispute(preparer(), joint, sam) == 204
+    expect titles_of(preparer().get("/questions")) == ["Kim", "Kim", "Sam"]
+
+    expect try_decide(joint, sam, `{"owners":"second"}`) == 204 and bo.titles() == "Sam"
+    correct(bo.file, sam, "Kim")
+    expect titles_in(joint) == ["Kim"]
   })
 }
 
