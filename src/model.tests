@@ -4,8 +4,9 @@ import json { Json, RawJson }
 import keys { FakeKeys }
 import server/scenarios { TestClient }
 import ./practice {
-  Person, add_named, add_property, couple, signed_in, try_correct, try_separate, try_set_closed,
-  try_decide, try_dispute, preparer, try_add_named, try_move, try_move_as_answer, with_server,
+  Person, add_named, add_property, couple, expect_conflict, signed_in, try_correct, try_separate,
+  try_set_closed, try_decide, try_dispute, preparer, try_add_named, try_correct_for_both, try_move,
+  try_move_as_answer, with_server,
 }
 
 with scenarios
@@ -64,6 +65,8 @@ fn Item.title_in(self, file: File) -> Text {
 
   title
 }
+
+fn Item.has_two_titles(self) -> Bool { @title_in(:own(:ann)) != @title_in(:own(:bo)) }
 
 fn Item.is_called(self, spelling: Spelling, file: File) -> Bool {
   Spelling.all.any(same => same.child == spelling.child and @title_in(file) == same.title)
@@ -328,8 +331,8 @@ fn Model.move_answer(edit self, at: Int, who: Who, answers_again: Bool) {
   @move(paper, who, if answers_again { at } else { none })
 }
 
-// Until the separation, each `wanted` file is the joint one.
-fn Model.correct(edit self, at: Int, wanted: File, spelling: Spelling) {
+// Until the separation, each `wanted` file is the joint one. If `for_both` is none, it's left out.
+fn Model.correct(edit self, at: Int, wanted: File, spelling: Spelling, for_both: Bool? = none) {
   (file, path) = match wanted {
     :joint => (File.joint, @joint)
     :own(who) => (@file_of(who), @person(who).file)
@@ -338,9 +341,21 @@ fn Model.correct(edit self, at: Int, wanted: File, spelling: Spelling) {
   item = @items[at]
   is_taken = item.thing == :dependent
     and @items.any(other => other.id != item.id and other.takes_up(spelling))
-  status = try_correct(path, item.id, spelling.title).status()
-  expect status == if not item.is_in(file) { 404 } else if is_taken { 409 } else { 204 }
-  if status == 204 { @items[at].corrections.push((file, spelling.title)) }
+  reply = match for_both {
+    some(flag) => try_correct_for_both(path, item.id, spelling.title, flag)
+    none => try_correct(path, item.id, spelling.title)
+  }
+
+  if not item.is_in(file) {
+    expect reply.status() == 404
+  } else if is_taken {
+    expect_conflict(reply, "duplicate_dependent")
+  } else if file == :joint and item.has_two_titles() and for_both != true {
+    expect_conflict(reply, "titles_differ")
+  } else {
+    expect reply.status() == 204
+    @items[at].corrections.push((file, spelling.title))
+  }
 }
 
 type Action =
@@ -352,7 +367,7 @@ type Action =
   | reopen(Who)
   | move(Who, u8?)
   | move_answer(Who, Bool)
-  | correct(File, Spelling)
+  | correct(File, Spelling, Bool?)
 
 fn Model.act(edit self, at: Int, action: Action) {
   match action {
@@ -364,7 +379,7 @@ fn Model.act(edit self, at: Int, action: Action) {
     :reopen(who) => @set_closed(at, who, false)
     :move(who, answers) => @move(at, who, answers.map(pick => Int(pick) % @items.size))
     :move_answer(who, answers_again) => @move_answer(at, who, answers_again)
-    :correct(file, spelling) => @correct(at, file, spelling)
+    :correct(file, spelling, for_both) => @correct(at, file, spelling, for_both)
   }
 }
 
@@ -400,6 +415,12 @@ fn quoted(fields: [(Str, Str)]) -> Fields {
 
 fn Item.as_owed(self, file: File) -> Fields { quoted([("id", @id), ("title", @title_in(file))]) }
 
+fn Item.add_both_titles(self, edit fields: Fields) {
+  if not @has_two_titles() { return }
+  fields["first_title"] = json.quote(@title_in(:own(:ann)))
+  fields["second_title"] = json.quote(@title_in(:own(:bo)))
+}
+
 fn Item.as_entry(self, file: File) -> Fields {
   var fields = quoted([("id", @id), ("title", @title_in(file)), ("kind", @thing.name)])
   if @thing == :request { fields["is_closed"] = "{@is_closed_in(file)}" }
@@ -410,6 +431,7 @@ fn Item.as_entry(self, file: File) -> Fields {
       fields["owners"] = json.quote(@names.name)
       fields["is_disputed"] = "{@is_disputed}"
       if @thing == :property { fields["shares"] = shares_of(@names) }
+      @add_both_titles(edit fields)
     }
   }
 
@@ -425,7 +447,7 @@ fn Item.as_question(self, joint: Str) -> Fields {
     "claimed_by_both"
   }
 
-  quoted([
+  var fields = quoted([
     ("id", @id),
     ("title", @title_in(:joint)),
     ("kind", @thing.name),
@@ -433,6 +455,8 @@ fn Item.as_question(self, joint: Str) -> Fields {
     ("owners", @names.name),
     ("question", why),
   ])
+  @add_both_titles(edit fields)
+  fields
 }
 
 fn Item.as_move(self, joint: Str) -> Fields {
@@ -697,14 +721,47 @@ test "the server agrees with the model on correcting every kind of item, in each
       model.answer(model.items.size - 1, :ann)
     }
 
-    for turn, file in every_file + [File.joint] {
+    for turn, file in every_file + [File.joint, File.joint] {
+      for_both = if turn > every_file.size { some(true) } else { none }
       for at in 0..model.items.size {
-        model.correct(at, file, Spelling.all[(at + turn) % Spelling.all.size])
+        model.correct(at, file, Spelling.all[(at + turn) % Spelling.all.size], for_both)
       }
 
       model.compare()
     }
 
     model.compare_documents()
+  })
+}
+
+// Up to two corrections in the clients' own files. They leave the two with the same title, or with
+// ones that differ only in case.
+fn own_corrections() -> List<List<Action>> {
+  var choices: List<List<Action>> = [[]]
+  for who in Who.all {
+    for spelling in [Spelling.plain, :other_case] {
+      choices.push([:correct(:own(who), spelling, none)])
+    }
+  }
+
+  choices.flat_map(earlier => choices.map(later => earlier + later))
+}
+
+test "the server agrees with the model on every correction, whatever titles the clients have" {
+  set_time_limit(120s)
+  for_both = each(none, some(false), some(true))
+  cases = own_corrections().flat_map(past => every_file.map(file => (past, file)))
+  with_server(() => {
+    var model = Model.open()
+    for _ in cases { model.enter(:ann, false, :plain, :both) }
+    model.separate()
+    for at, (past, file) in cases {
+      for earlier in past { model.act(at, earlier) }
+      model.correct(at, file, :other_case, for_both)
+    }
+
+    model.compare()
+    for at in 0..cases.size { model.dispute(at) }
+    model.compare()
   })
 }

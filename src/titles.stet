@@ -55,6 +55,11 @@ fn Titles.corrected_in(self, file: InFile, title: Str) -> Titles {
     }
   }
 
+  // While the two have different titles, at least one of them keeps theirs.
+  claim if shown(self, :own(:first)) != shown(self, :own(:second)) {
+    any side: Side { shown(result, :own(side)) == shown(self, :own(side)) }
+  }
+
   var corrected = Titles { ..self, title, first_title: none, second_title: none }
   if file.stage is :own(side) and @file_id != file.id {
     match side {
