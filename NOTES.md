@@ -19,6 +19,7 @@ None.
 13. A move happens completely, with its entry in the record, or not at all.
 14. Correcting a title never changes who has an item, who owes it, its shares or its bytes.
 15. Only a preparer can change a title.
+16. While my former partner and I have different titles for an item, no correction changes both unless the preparer says `for_both`.
 
 ## Other rules
 - Until they separate, both clients see all of the joint file's items, and owe all of its open requests. Neither is ever shown the other's email, phone or address.
@@ -27,7 +28,7 @@ None.
 - In comparing dependents' titles, any whitespace is a space, and an accented letter is the same whether it's typed as one character or two. Case follows Unicode's default rules, so "ß" matches "SS", and Turkish "ı" doesn't match "I".
 - Duplicate dependents that a file already holds stay, and each is sorted by its own owners. A correction may still change the case or spacing of their titles.
 - A dependent's old title is free once it's corrected, unless it's kept for the former partner, who could still be given that dependent.
-- The joint file and the questions show an item's latest title, whichever file it was corrected in. A correction in the joint file reaches both clients, even if it's the title that's already shown there.
+- The joint file and the questions show an item's latest title, whichever file it was corrected in. While the clients' titles differ, a correction in the joint file needs `for_both` even if it's the title that one of them already has.
 - An answer takes its request's owners and mark once, as it's uploaded. A later dispute or decision about the request doesn't change a saved document.
 - An answer is marked as disputed only if its request was marked, and not if that only names no owner.
 - In a joint file, a paper of one client alone may answer a request for both, and closes it for both.

@@ -257,11 +257,14 @@ pub fn InFile.filings(self) -> sql.Writable<Filings, sql.Everyone> {
   Filings.rows().restrict_to("file_id = {@id}")
 }
 
-// An item, with one file's record of whether it's been answered.
+// An item, with one file's record of whether it's been answered. In a joint file, `first_title` and
+// `second_title` are as in `titles.Titles`. In a client's own file they're none.
 pub data Filed {
   id: Uuid,
   kind: Kind,
   title: Text,
+  first_title: Text?,
+  second_title: Text?,
   created_at: Moment,
   owners: Owners,
   shares: Shares,
@@ -272,19 +275,21 @@ pub data Filed {
 
 pub Filed is Row
 
-type ShownTitle {}
+type ShownTitles {}
 
 // All that the file has, wherever it was added. Don't join this to the filings again. Until
 // Postgres has statistics on a new file, that can take time in the square of the file's size.
 pub fn InFile.items(self) -> sql.Rows<Filed> {
-  title: sql.Fragment<ShownTitle> = match @stage {
-    :own(:first) => "coalesce(item.first_title, item.title)"
-    :own(:second) => "coalesce(item.second_title, item.title)"
-    :joint | :separated => "item.title"
+  titles: sql.Fragment<ShownTitles> = match @stage {
+    :own(:first) =>
+      "coalesce(item.first_title, item.title) as title, null as first_title, null as second_title"
+    :own(:second) =>
+      "coalesce(item.second_title, item.title) as title, null as first_title, null as second_title"
+    :joint | :separated => "item.title, item.first_title, item.second_title"
   }
 
   """
-    select item.id, item.kind, {title} as title, item.created_at, item.owners, item.is_disputed,
+    select item.id, item.kind, {titles}, item.created_at, item.owners, item.is_disputed,
       item.first_share, item.second_share, item.others_share, filing.is_closed, filing.answer_id
     from {@filings()} join {Items.rows()} on item.id = filing.item_id
     """

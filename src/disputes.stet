@@ -12,6 +12,7 @@ import ./items { Paging }
 import ./ownership { Owners, Shares }
 import ./separation { Facts }
 import ./sorting { Kind, Question }
+import ./titles
 
 pub fn add_routes(edit router: http.Router<Text>) {
   router.change("POST /files/:file/items/:id/dispute", dispute)
@@ -111,9 +112,16 @@ data Asked is Json, Row {
   file_id: Uuid,
   kind: Kind,
   title: Text,
+  first_title: Text?,
+  second_title: Text?,
   created_at: Moment,
   owners: Owners,
   question: Question,
+}
+
+fn Asked.as_shown(self) -> Asked {
+  (first_title, second_title) = titles.if_different(@title, @first_title, @second_title)
+  Asked { ..self, first_title, second_title }
 }
 
 data Filter is http.Query { file_id: Uuid? = none }
@@ -122,5 +130,6 @@ fn list_questions(preparer: Preparer, edit tx: Tx, filter: Filter, paging: Pagin
   var rows: sql.Rows<Asked> =
     "select * from {access.all_items(preparer)} where question is not null"
   if filter.file_id is some(file_id) { rows = rows.where("file_id = {file_id}") }
-  tx.page<Asked>(rows, "created_at, id", paging.page())
+  page = tx.page<Asked>(rows, "created_at, id", paging.page())
+  Page { items: page.items.map(asked => asked.as_shown()), next: page.next }
 }

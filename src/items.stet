@@ -127,6 +127,8 @@ data Entry is Json {
   id: Uuid,
   kind: Kind,
   title: Text,
+  first_title: Text? = none,
+  second_title: Text? = none,
   created_at: Moment,
   owners: Owners? = none,
   shares: Shares? = none,
@@ -148,6 +150,8 @@ fn entry_for(item: Filed, stage: Stage) -> Entry {
     result.owners is none
       and result.shares is none
       and result.is_disputed is none
+      and result.first_title is none
+      and result.second_title is none
       and result.share == if is_property { some(item.shares.of(side)) } else { none }
   } else {
     result.owners == some(item.owners)
@@ -167,6 +171,8 @@ fn entry_for(item: Filed, stage: Stage) -> Entry {
   match stage {
     :own(side) => if item.kind == :property { entry.share = item.shares.of(side) }
     :joint | :separated => {
+      (entry.first_title, entry.second_title) =
+        titles.if_different(item.title, item.first_title, item.second_title)
       entry.owners = item.owners
       entry.is_disputed = item.is_disputed
       if item.kind == :property { entry.shares = item.shares }

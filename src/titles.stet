@@ -39,24 +39,37 @@ pub fn Titles.all(self) -> List<Text> {
   [some(@title), @first_title, @second_title].filter_map(title => title)
 }
 
+// Takes an item's saved titles, and returns the first client's and the second's if those differ.
+pub fn if_different(title: Str, first_title: Text?, second_title: Text?) -> (Text?, Text?) {
+  (first, second) = (first_title else title, second_title else title)
+  if first == second { (none, none) } else { (first, second) }
+}
+
 // The former partner's title is kept even if they don't have the item, since a decision may yet
 // give it to them.
-fn Titles.corrected_in(self, file: InFile, title: Str) -> Titles {
-  claim result.id == @id and result.file_id == @file_id
-  claim shown(result, file.stage) == title and shown(result, :separated) == title
-  claim if @file_id == file.id {
+fn Titles.corrected_in(self, file: InFile, title: Str, for_both: Bool) -> Titles {
+  spec differ = shown(self, :own(:first)) != shown(self, :own(:second))
+  spec is_for_one = file.stage is :own(_) and @file_id != file.id
+
+  claim fails == (differ and not for_both and not is_for_one)
+  claim if succeeds { result.id == @id and result.file_id == @file_id }
+  claim if succeeds {
+    shown(result, file.stage) == title and shown(result, :separated) == title
+  }
+
+  claim if succeeds and @file_id == file.id {
     every stage: Stage { shown(result, stage) == title }
   }
 
   // A former partner is shown nothing new of an item from the joint file.
   claim every partner: Side {
-    if @file_id != file.id and file.stage is :own(side) and side != partner {
+    if succeeds and @file_id != file.id and file.stage is :own(side) and side != partner {
       shown(result, :own(partner)) == shown(self, :own(partner))
     }
   }
 
-  // While the two have different titles, at least one of them keeps theirs.
-  claim if shown(self, :own(:first)) != shown(self, :own(:second)) {
+  // While the two have different titles, at least one keeps theirs, unless the preparer says not.
+  claim if succeeds and differ and not for_both {
     any side: Side { shown(result, :own(side)) == shown(self, :own(side)) }
   }
 
@@ -66,12 +79,17 @@ fn Titles.corrected_in(self, file: InFile, title: Str) -> Titles {
       :first => corrected.second_title = @second_title else @title
       :second => corrected.first_title = @first_title else @title
     }
+  } else if not for_both and if_different(@title, @first_title, @second_title) is not (none, none) {
+    fail error.conflict(
+      "the clients have different titles for this, so send for_both to give both of them this one",
+      code: "titles_differ",
+    )
   }
 
   corrected
 }
 
-data Correction is Json { title: Title }
+data Correction is Json { title: Title, for_both: Bool = false }
 
 fn correct_title(caller: PreparerWithJoint, edit tx: Tx, id: Uuid, correction: Correction) {
   (file, title) = (caller.preparer.file, correction.title)
@@ -83,5 +101,5 @@ fn correct_title(caller: PreparerWithJoint, edit tx: Tx, id: Uuid, correction: C
   }
 
   saved = row.required(tx.find<Titles>(caller.items_to_correct(), id))
-  tx.save(caller.items_to_correct(), saved, saved.corrected_in(file, title))
+  tx.save(caller.items_to_correct(), saved, saved.corrected_in(file, title, correction.for_both))
 }

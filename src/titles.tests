@@ -132,7 +132,7 @@ test "a correction in one client's file shows everywhere but in their former par
 
     correct(partner.file, deed, "Deed, to Oak Road")
     expect client.owed() == "Deed, to Elm Street" and partner.owed() == "Deed, to Oak Road"
-    correct(wife.file, deed, "Deed, to Oak Road")
+    expect try_correct_for_both(wife.file, deed, "Deed, to Oak Road").status() == 204
     expect client.owed() == "Deed, to Oak Road" and partner.owed() == "Deed, to Oak Road"
   })
 }
@@ -249,7 +249,7 @@ test "a corrected dependent's old title is taken for as long as the former partn
     }
 
     expect try_decide(wife.file, sam, `{"owners":"second"}`) == 204 and bo.titles() == "Kim, Sam"
-    correct(wife.file, sam, "Samuel")
+    expect try_correct_for_both(wife.file, sam, "Samuel").status() == 204
     correct(bo.file, kim, "Sam")
     expect bo.titles() == "Sam, Samuel"
   })
@@ -292,6 +292,24 @@ test "each client gets their own correction, when both come at once with a decis
     }))
 
     expect statuses == [204, 204, 204] and ann.owed() == "Hers" and bo.owed() == "His"
+  })
+}
+
+test "a joint correction doesn't overwrite a client's own that comes at the same moment" {
+  with_server(() => {
+    (wife, husband) = couple()
+    deed = add_named(wife.file, "request", "Deed", "both")
+    (ann, bo) = separated(wife, husband)
+    (own, joint) = simulate(
+      only: [],
+      () => tasks.all(
+        () => try_correct(ann.file, deed, "Hers").status(),
+        () => try_correct(wife.file, deed, "Ours").status(),
+      ),
+    )
+
+    expect own == 204 and ann.owed() == "Hers"
+    expect (joint, bo.owed()) is (204, "Ours") | (409, "Deed")
   })
 }
 
