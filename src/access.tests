@@ -1,9 +1,11 @@
 // Tests that try every route, including any that's added later, for what one client can learn of
 // another.
+import json
 import keys { FakeKeys }
 import tasks
 import server/access_test { Customer }
 import server/scenarios { Reply }
+import server/test_db
 import server/two_worlds
 import ./practice {
   Person, add_named, add_property, couple, outcome, try_correct, try_set_closed, preparer,
@@ -131,7 +133,9 @@ test "a client whose file is full takes no room from the other" {
 
 fn set_up_couple(name: Str) -> Customer {
   (ann, bo) = couple()
-  _ = ann.browser.put("/me/details", `{"name":"` + name + `"}`)
+  details = json.object().put("name", name).put("address", "{name}'s street").finish()
+  _ = preparer().put("/clients/{ann.id}/details", details)
+  _ = ann.browser.put("/me/details", details)
   request = add_named(ann.file, "request", "{name}'s deed", "both")
   _ = add_named(ann.file, "request", "{name}'s passport", "first")
   _ = add_named(ann.file, "request", "{name}'s W-2", "first")
@@ -160,6 +164,7 @@ fn set_up_couple(name: Str) -> Customer {
       "/files/:file/requests/:id",
       "/files/:file/separation",
     ],
+    never_changes: [([ann.browser, bo.browser], "select id, name from client order by id")],
   }
 }
 
@@ -167,5 +172,5 @@ test "each route keeps couples apart, and clients out of the preparer's work" {
   set_time_limit(5m)
 
   // Trying this route as staff would end the tokens that the test uses. main.tests covers it.
-  access_test.run(with_server, set_up_couple, [:untested("/clients/:id/token")])
+  access_test.run(with_server, set_up_couple, [:untested("/clients/:id/token")], test_db.rows)
 }
