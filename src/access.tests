@@ -8,8 +8,8 @@ import server/scenarios { Reply }
 import server/test_db
 import server/two_worlds
 import ./practice {
-  Person, add_named, add_property, couple, outcome, try_correct, try_set_closed, preparer,
-  separated, try_decide, try_dispute, try_move, try_move_as_answer, with_server,
+  Person, add_named, add_property, couple, former_couple, outcome, try_correct, try_set_closed,
+  preparer, separated, try_decide, try_dispute, try_move, try_move_as_answer, with_server,
 }
 
 with scenarios
@@ -32,6 +32,7 @@ fn start_a_new_life(mover: Person, shared_request: Str, unwanted_request: Str) -
   _ = add_property(mover.file, "Flat", `{"` + side + `":50,"others":50}`)
   expect try_set_closed(mover.file, unwanted_request, true) == 204
   expect try_correct(mover.file, shared_request, "Deed, to 4 Elm Street").status() == 204
+  expect preparer().put("/clients/{mover.id}/details", `{"name":"Lee"}`).status() == 204
   mover.browser.put("/me/details", `{"name":"Lee","address":"4 Elm Street"}`)
 }
 
@@ -148,6 +149,10 @@ fn set_up_couple(name: Str) -> Customer {
   for list in ["{ann.file}/items", "/me/owed"] {
     _ = ann.browser.get("{list}?after={ann.browser.get("{list}?limit=1").text_at("next")}")
   }
+
+  // Only a couple who have separated have anything to move.
+  (_, former, _) = former_couple()
+  _ = try_move(former.file, add_named(former.file, "income", "{name}'s job", "first"))
 
   Customer {
     people: [ann.browser, bo.browser],

@@ -58,7 +58,13 @@ fn show_client(preparer: Preparer, edit tx: Tx, id: Uuid) -> Profile {
   error.found(tx.find<Profile>(access.all_clients(preparer), id))
 }
 
+// A preparer finds a file by its client's name, so a client mustn't be able to take another's.
 fn change_my_details(me: Client, edit tx: Tx, details: Details) {
+  saved = error.found(tx.find_for_update<Profile>(me.own_row(), me.id))
+  if details.name != saved.details.name {
+    fail error.forbidden("only a preparer may change a name")
+  }
+
   save_details(edit tx, me.own_row(), me.id, details)
 }
 

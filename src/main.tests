@@ -36,7 +36,7 @@ test "only a preparer hands out tokens, and a new token ends the last one" {
 test "contact details are for their client and the preparer" {
   with_server(() => {
     (ann, bo) = couple()
-    moved = `{"name":"Ann Lee","address":"4 Elm Street"}`
+    moved = `{"name":"Ann","address":"4 Elm Street"}`
     expect ann.browser.put("/me/details", moved).status() == 204
     expect preparer().get("/clients/{ann.id}").json_at("details") == moved
     expect bo.browser.get("/me").json_at("details") == `{"name":"Bo"}`
@@ -88,7 +88,7 @@ table Write      | usual_status: Int {
 
 fn try_write(by: Person, write: Write, item: Str) -> Int {
   match write {
-    :details => by.browser.put("/me/details", `{"name":"Lee"}`).status()
+    :details => by.browser.put("/me/details", by.browser.get("/me").json_at("details")).status()
     :dispute => try_dispute(by.browser, by.file, item)
     :upload => by.try_upload("Scan").status()
     :refused_upload => by.try_upload("Scan", "&answers={by.id}").status()

@@ -143,14 +143,14 @@ test "a slow request that began before the separation can't change anything afte
     (wife, husband) = couple()
     slow = wife.browser.with_slow_body(delay)
     (late, _) = tasks.all(
-      () => slow.put("/me/details", `{"name":"Not Ann"}`),
+      () => slow.put("/me/details", `{"name":"Ann","email":"not-ann@example.com"}`),
       () => {
         wait(delay / 4)
         try_separate(husband.file)
       },
     )
     expect late.status() == status
-    expect signed_in("ann", wife.id).browser.get("/me").text_at("details.name") == "Ann"
+    expect signed_in("ann", wife.id).browser.get("/me").json_at("details") == `{"name":"Ann"}`
   })
 }
 
