@@ -33,3 +33,19 @@ test "only a preparer changes a name, before or after the separation" {
     expect bo.details() == `{"name":"Bo Reed","phone":"555 0199"}`
   })
 }
+
+test "a detail that's left out stays as it was, and null removes one" {
+  with_server(() => {
+    (ann, _) = couple()
+    full = `{"name":"Ann","email":"ann@example.com","phone":"555 0100","address":"4 Elm St"}`
+    expect ann.sends(full) == 204
+    expect ann.is_given(`{"name":"Anne"}`) == 204 and ann.details() == full.replace("Ann", "Anne")
+
+    moved = `{"name":"Anne","email":"ann@example.com","address":"9 Oak Rd"}`
+    expect ann.sends(`{"phone":null,"address":"9 Oak Rd"}`) == 204 and ann.details() == moved
+    expect ann.sends(`{}`) == 204 and ann.is_given(`{}`) == 204 and ann.details() == moved
+    for body in [`{"name":null}`, `{"name":"  ","email":null}`, `{"emial":null}`, "null", "[]"] {
+      expect ann.is_given(body) == 400 and ann.sends(body) == 400 and ann.details() == moved
+    }
+  })
+}
