@@ -1,4 +1,6 @@
+import json
 import keys { FakeKeys }
+import tasks
 import server/scenarios
 import ./practice { Person, couple, preparer, separated, with_server }
 
@@ -47,5 +49,69 @@ test "a detail that's left out stays as it was, and null removes one" {
     for body in [`{"name":null}`, `{"name":"  ","email":null}`, `{"emial":null}`, "null", "[]"] {
       expect ann.is_given(body) == 400 and ann.sends(body) == 400 and ann.details() == moved
     }
+  })
+}
+
+// ## Any changes, against a plain map
+
+type Detail = name | email | phone | address
+type Sent = left_out | null | same | new
+
+// What's sent for each `Detail`, in order.
+data Change { is_by_preparer: Bool, sent: [Sent; 4] }
+type Changes = List<Change> where it.size <= 8
+
+test "a change to a client's details changes just those that it sends" (changes: Changes) {
+  set_time_limit(120s)
+  with_server(() => {
+    (ann, bo) = couple()
+    var saved = Map.of(Detail.all, detail => (copy detail.name, "first {detail.name}"))
+    expect ann.is_given(json.encode(saved)) == 204
+
+    for turn, change in changes {
+      var body = Map<Text, Text?>(), wanted = copy saved
+      for detail in Detail.all {
+        match change.sent[Int(detail)] {
+          :left_out => {}
+          :null => body[detail.name] = none
+          :same => body[detail.name] = saved.get(detail.name).map(value => copy value)
+          :new => body[detail.name] = "{detail.name} {turn}"
+        }
+      }
+
+      for field, value in body {
+        if value is some(text) { wanted[field] = text } else { _ = wanted.swap_remove(field) }
+      }
+
+      text = json.encode(body)
+      status = if change.is_by_preparer { ann.is_given(text) } else { ann.sends(text) }
+      expect status == match change.sent[Int(Detail.name)] {
+        :null => 400
+        :new if not change.is_by_preparer => 403
+        else => 204
+      }
+
+      if status == 204 { saved = wanted }
+      expect json.decode<Map<Text, Text>>(ann.details()) == saved
+    }
+
+    expect bo.details() == `{"name":"Bo"}`
+  })
+}
+
+test "writes at once keep each other's details, and a client can't put their old name back" {
+  with_server(() => {
+    (ann, _) = couple()
+    statuses = simulate(only: [], () => tasks.map_index(4, i => match i {
+      0 => ann.is_given(`{"name":"Anne"}`)
+      1 => ann.is_given(`{"email":"a@b.c"}`)
+      2 => ann.sends(`{"phone":"555"}`)
+      else => ann.sends(`{"name":"Ann","address":"Elm"}`)
+    }))
+
+    expect (statuses, ann.details()) is (
+      [204, 204, 204, 204],
+      `{"name":"Anne","email":"a@b.c","phone":"555","address":"Elm"}`,
+    ) | ([204, 204, 204, 403], `{"name":"Anne","email":"a@b.c","phone":"555"}`)
   })
 }
