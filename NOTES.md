@@ -20,7 +20,7 @@ None.
 14. Correcting a title never changes who has an item, who owes it, its shares or its bytes.
 15. Only a preparer can change a title.
 16. While my former partner and I have different titles for an item, no correction changes both unless the preparer says `for_both`.
-17. Only a preparer changes my name.
+17. Only a preparer changes my name, and a detail that isn't sent is never changed, even when the preparer and I write at once.
 
 ## Other rules
 - Until they separate, both clients see all of the joint file's items, and owe all of its open requests. Neither is ever shown the other's email, phone or address.

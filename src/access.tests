@@ -33,7 +33,7 @@ fn start_a_new_life(mover: Person, shared_request: Str, unwanted_request: Str) -
   expect try_set_closed(mover.file, unwanted_request, true) == 204
   expect try_correct(mover.file, shared_request, "Deed, to 4 Elm Street").status() == 204
   expect preparer().put("/clients/{mover.id}/details", `{"name":"Lee"}`).status() == 204
-  mover.browser.put("/me/details", `{"name":"Lee","address":"4 Elm Street"}`)
+  mover.browser.put("/me/details", `{"address":"4 Elm Street"}`)
 }
 
 // The preparer disputes a shared request and decides it each way, from each of those states, and

@@ -59,25 +59,20 @@ fn show_client(preparer: Preparer, edit tx: Tx, id: Uuid) -> Profile {
 }
 
 // A preparer finds a file by its client's name, so a client mustn't be able to take another's.
-fn change_my_details(me: Client, edit tx: Tx, details: Details) {
+fn change_my_details(me: Client, edit tx: Tx, changes: http.Patch<Details>) {
   saved = error.found(tx.find_for_update<Profile>(me.own_row(), me.id))
+  details = changes.applied_to(saved.details)
   if details.name != saved.details.name {
     fail error.forbidden("only a preparer may change a name")
   }
 
-  save_details(edit tx, me.own_row(), me.id, details)
+  tx.save(me.own_row(), saved, Profile { ..saved, details })
 }
 
-fn change_details(preparer: Preparer, edit tx: Tx, id: Uuid, details: Details) {
-  save_details(edit tx, access.all_clients(preparer), id, details)
-}
-
-fn save_details(edit tx: Tx, clients: sql.Writable<Clients, sql.Everyone>, id: Uuid, new: Details) {
-  tx.must_change("""
-    update {clients}
-    set name = {new.name}, email = {new.email}, phone = {new.phone}, address = {new.address}
-    where id = {id}
-    """)
+fn change_details(preparer: Preparer, edit tx: Tx, id: Uuid, changes: http.Patch<Details>) {
+  clients = access.all_clients(preparer)
+  saved = error.found(tx.find_for_update<Profile>(clients, id))
+  tx.save(clients, saved, Profile { ..saved, details: changes.applied_to(saved.details) })
 }
 
 // The client's last token stops working.

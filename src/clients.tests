@@ -31,7 +31,7 @@ test "only a preparer changes a name, before or after the separation" {
 
     expect bo.sends(`{"name":"Bo Quill","phone":"555 0199"}`) == 204
     expect bo.details() == `{"name":"Bo Quill","phone":"555 0199"}`
-    expect bo.is_given(`{"name":"Bo Reed","phone":"555 0199"}`) == 204
+    expect bo.is_given(`{"name":"Bo Reed"}`) == 204
     expect bo.details() == `{"name":"Bo Reed","phone":"555 0199"}`
   })
 }

@@ -43,7 +43,7 @@ test "contact details are for their client and the preparer" {
     expect bo.browser.get("/clients/{ann.id}").status() == 403
     expect bo.browser.put("/clients/{ann.id}/details", moved).status() == 403
 
-    expect preparer().put("/clients/{ann.id}/details", `{"name":"Ann"}`).status() == 204
+    expect preparer().put("/clients/{ann.id}/details", `{"address":null}`).status() == 204
     expect ann.browser.get("/me").json_at("details") == `{"name":"Ann"}`
   })
 }
@@ -88,7 +88,7 @@ table Write      | usual_status: Int {
 
 fn try_write(by: Person, write: Write, item: Str) -> Int {
   match write {
-    :details => by.browser.put("/me/details", by.browser.get("/me").json_at("details")).status()
+    :details => by.browser.put("/me/details", `{"phone":"555 0100"}`).status()
     :dispute => try_dispute(by.browser, by.file, item)
     :upload => by.try_upload("Scan").status()
     :refused_upload => by.try_upload("Scan", "&answers={by.id}").status()
