@@ -1,7 +1,7 @@
 import keys { FakeKeys }
-import server/scenarios
+import server/scenarios { Reply }
 import server/test_db
-import ./practice { add_named, couple, preparer, separated, with_server }
+import ./practice { Person, add_named, couple, former_couple, preparer, separated, with_server }
 
 with scenarios
 with Keys, KeyChecks = FakeKeys.with_keys([("DATABASE_URL", "".bytes)])
@@ -68,5 +68,41 @@ test "a document is saved with whether a preparer uploaded it" {
     _ = ann.upload("Hers", "&is_from_preparer=true")
     _ = ann.via_preparer().upload("Pat's")
     expect test_db.rows("select title from item where is_from_preparer") == [["Pat's"]]
+  })
+}
+
+// ## The body has to be the whole file itself
+
+const w2: Str = "%PDF-1.4 w2"
+
+// Each of `headers` is a line such as "Content-Encoding: gzip", and a name may come twice.
+fn Person.try_answer(self, request: Str, headers: [Str]) -> Reply {
+  var call = @browser.new_request("POST", "{@file}/documents?title=W2.pdf&answers={request}", w2)
+  for line in headers {
+    (name, value) = line.cut(':')
+    call.headers.push((copy name, copy (value else "").trim()))
+  }
+
+  call.send()
+}
+
+fn expect_refusal(reply: Reply, status: Int) {
+  expect reply.status() == status and reply.contains("send the whole file itself as the body")
+}
+
+test "a form, a compressed file or a part of one isn't saved, and closes no request" {
+  with_server(() => {
+    (_, ann, _) = former_couple()
+    request = add_named(ann.file, "request", "W2", "first")
+    expect_refusal(ann.try_answer(request, ["Content-Type: multipart/form-data; boundary=x"]), 415)
+    expect_refusal(ann.try_answer(request, ["Content-Type: Multipart/Mixed; boundary=x"]), 415)
+    expect_refusal(ann.try_answer(request, ["Content-Encoding: gzip"]), 415)
+    expect_refusal(ann.try_answer(request, ["Content-Range: bytes 0-2/11"]), 400)
+    expect ann.titles() == "W2" and ann.owed() == "W2"
+
+    plain = ["Content-Type: application/x-www-form-urlencoded", "Content-Encoding: identity"]
+    reply = ann.try_answer(request, plain)
+    expect reply.status() == 201 and ann.owed() == ""
+    expect ann.download(reply.text_at("id")).body == w2
   })
 }
