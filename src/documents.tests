@@ -1,7 +1,9 @@
 import keys { FakeKeys }
 import server/scenarios { Reply }
 import server/test_db
-import ./practice { Person, add_named, couple, former_couple, preparer, separated, with_server }
+import ./practice {
+  Person, add_named, couple, former_couple, preparer, separated, try_set_closed, with_server,
+}
 
 with scenarios
 with Keys, KeyChecks = FakeKeys.with_keys([("DATABASE_URL", "".bytes)])
@@ -104,5 +106,43 @@ test "a form, a compressed file or a part of one isn't saved, and closes no requ
     reply = ann.try_answer(request, plain)
     expect reply.status() == 201 and ann.owed() == ""
     expect ann.download(reply.text_at("id")).body == w2
+  })
+}
+
+// What a header says about a body, with the status that it earns if that isn't the file itself.
+table Said        | refusal: Int? | line: Str {
+  pdf             | none          | "Content-Type: application/pdf"
+  zipped_file     | none          | "Content-Type: application/gzip"
+  curls_default   | none          | "Content-Type: application/x-www-form-urlencoded"
+  odd_type        | none          | "Content-Type: multiparty"
+  odd_parameter   | none          | "Content-Type: text/plain; name=multipart/form-data"
+  identity        | none          | "Content-Encoding: identity"
+  identities      | none          | "Content-Encoding: Identity, IDENTITY"
+  form            | 415           | "Content-Type: multipart/form-data; boundary=x"
+  other_multipart | 415           | "Content-Type: MULTIPART/x-new"
+  gzip            | 415           | "Content-Encoding: GZip"
+  one_of_several  | 415           | "Content-Encoding: identity, br"
+  unknown_coding  | 415           | "Content-Encoding: identity2"
+  part            | 400           | "Content-Range: bytes 0-10/99"
+  any_range       | 400           | "Content-Range: bytes 0-10/11"
+}
+
+type Headers = List<Said> where it.size <= 4
+
+test "an upload is saved just when no header says that it isn't the file itself" (said: Headers) {
+  set_time_limit(120s)
+  with_server(() => {
+    (ann, _) = couple()
+    request = add_named(ann.file, "request", "W2", "first")
+    for by in [ann, ann.via_preparer()] {
+      reply = by.try_answer(request, said.map(header => header.line))
+      if said.filter_map(header => header.refusal).max() is some(status) {
+        expect_refusal(reply, status)
+        expect ann.titles() == "W2" and ann.owed() == "W2"
+      } else {
+        expect ann.download(reply.text_at("id")).body == w2 and ann.owed() == ""
+        expect try_set_closed(ann.file, request, false) == 204
+      }
+    }
   })
 }
