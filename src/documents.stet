@@ -28,11 +28,18 @@ data Label is http.Query {
   answers: Uuid? = none,  // the request that asked for it
 }
 
-fn upload(file: InFile, edit tx: Tx, label: Label, body: http.Body) -> Created<Added> {
+fn upload(
+  file: InFile,
+  edit tx: Tx,
+  label: Label,
+  request: http.Request,
+  body: http.Body,
+) -> Created<Added> {
   if label.is_joint_return and not file.is_preparer() {
     fail error.forbidden("only a preparer may upload a joint return")
   }
 
+  check_body_is_the_file(request)
   if body.bytes.is_empty() { fail error.bad_request("the document is empty") }
   check_room(edit tx, file, body.bytes.size)
 
@@ -46,6 +53,32 @@ fn upload(file: InFile, edit tx: Tx, label: Label, body: http.Body) -> Created<A
   tx.execute("insert into {file.contents_added()} (item_id, bytes) values ({id}, {body.bytes})")
   if label.answers is some(request_id) { requests.answer(edit tx, file, request_id, id) }
   Created(Added { id })
+}
+
+// The body is saved as it comes, so a form, a compressed file or a part of one would be damaged.
+fn check_body_is_the_file(request: http.Request) {
+  is_form = header_lines(request, "content-type").any(line => line.starts_with("multipart/"))
+  is_encoded = header_lines(request, "content-encoding")
+    .any(line => line.split(',').any(coding => coding.trim() is not "identity" | ""))
+  if is_form or is_encoded {
+    fail error.new(415, "send the whole file itself as the body, and not in a form or an encoding")
+  }
+
+  if not header_lines(request, "content-range").is_empty() {
+    fail error.bad_request("send the whole file itself as the body, and not a range of it")
+  }
+}
+
+// In lower case. `Request.header` would refuse a paper whose content type comes twice, or has a
+// file name that isn't UTF-8.
+fn header_lines(request: http.Request, name: Str) -> List<Text> {
+  only = request.header_bytes(http.HeaderToRead.of(name)) catch error.Error { status: 400, .. } {
+    return request.headers_with_prefix(name)
+      .filter(((sent, _)) => sent.equals_no_case_ascii(name))
+      .map(((_, value)) => value.lower_ascii())
+  }
+
+  if only is some(value) { [value.utf8_lossy().lower_ascii()] } else { [] }
 }
 
 // Fails unless the file can take that many more bytes.

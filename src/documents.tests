@@ -77,7 +77,8 @@ test "a document is saved with whether a preparer uploaded it" {
 
 const w2: Str = "%PDF-1.4 w2"
 
-// Each of `headers` is a line such as "Content-Encoding: gzip", and a name may come twice.
+// Each of `headers` is a line such as "Content-Encoding: gzip". A scene only sends the last of each
+// name, so test/odd-uploads.py repeats them.
 fn Person.try_answer(self, request: Str, headers: [Str]) -> Reply {
   var call = @browser.new_request("POST", "{@file}/documents?title=W2.pdf&answers={request}", w2)
   for line in headers {
@@ -127,21 +128,30 @@ table Said        | refusal: Int? | line: Str {
   any_range       | 400           | "Content-Range: bytes 0-10/11"
 }
 
-type Headers = List<Said> where it.size <= 4
+// The header is left out, or says one of those things.
+fn choices(header: Str) -> List<List<Said>> {
+  var found: List<List<Said>> = [[]]
+  for said in Said.all.filter(said => said.line.starts_with(header)) { found.push([said]) }
+  found
+}
 
-test "an upload is saved just when no header says that it isn't the file itself" (said: Headers) {
+test "an upload is saved just when no header says that it isn't the file itself" {
   set_time_limit(120s)
+  (content_type, range) = (each(choices("Content-Type")), each(choices("Content-Range")))
   with_server(() => {
-    (ann, _) = couple()
-    request = add_named(ann.file, "request", "W2", "first")
-    for by in [ann, ann.via_preparer()] {
-      reply = by.try_answer(request, said.map(header => header.line))
-      if said.filter_map(header => header.refusal).max() is some(status) {
-        expect_refusal(reply, status)
-        expect ann.titles() == "W2" and ann.owed() == "W2"
-      } else {
-        expect ann.download(reply.text_at("id")).body == w2 and ann.owed() == ""
-        expect try_set_closed(ann.file, request, false) == 204
+    for encoding in choices("Content-Encoding") {
+      (ann, _) = couple()
+      request = add_named(ann.file, "request", "W2", "first")
+      said = content_type + encoding + range
+      for by in [ann, ann.via_preparer()] {
+        reply = by.try_answer(request, said.map(header => header.line))
+        if said.filter_map(header => header.refusal).max() is some(status) {
+          expect_refusal(reply, status)
+          expect ann.titles() == "W2" and ann.owed() == "W2"
+        } else {
+          expect ann.download(reply.text_at("id")).body == w2 and ann.owed() == ""
+          expect try_set_closed(ann.file, request, false) == 204
+        }
       }
     }
   })
