@@ -1,6 +1,7 @@
 import keys { FakeKeys }
-import server/scenarios { Reply, anonymous }
-import ./practice { couple, preparer, with_server }
+import server/scenarios { Reply, anonymous, served_routes }
+import server/test_db
+import ./practice { couple, former_couple, preparer, with_server }
 
 with scenarios
 with Keys, KeyChecks = FakeKeys.with_keys([("DATABASE_URL", "".bytes)])
@@ -37,5 +38,54 @@ test "a list, a separation and a client's own page refuse a name that they don't
     expect ann.browser.get("/me/owed?limit=1").status() == 200
     expect preparer().get("{ann.file}/items?kind=request&limit=5").status() == 200
     expect anonymous().get("/healthz?x=1").status() == 200
+  })
+}
+
+// As README.md lists them. A route that isn't here takes no names.
+table names_taken(route: Str) -> Str {
+  "GET /clients"                => "name limit after"
+  "GET /me/owed"                => "limit after"
+  "GET /files/:file/items"      => "kind limit after"
+  "GET /questions"              => "file_id limit after"
+  "GET /moves"                  => "file_id limit after"
+  "POST /files/:file/documents" => "title owners is_joint_return answers"
+  else                          => ""
+}
+
+// Every route's names, those of paths and bodies, and near misses.
+const names: Str = """
+  name kind file_id limit after title owners is_joint_return answers
+  file id for_both Title LIMIT owners[] é
+  """
+
+fn saved_rows() -> List<List<List<Text?>>> {
+  [
+    test_db.rows("select file::text from file order by id"),
+    test_db.rows("select client::text from client order by id"),
+    test_db.rows("select item::text from item order by id"),
+  ]
+}
+
+test "every route, including any that's added later, takes its own query names and no others" {
+  set_time_limit(120s)
+  with_server(() => {
+    (_, ann, _) = former_couple()
+    before = saved_rows()
+    routes = served_routes().filter(((_, pattern)) => pattern != "/healthz")
+    expect not routes.is_empty()
+    for (method, pattern) in routes {
+      by = if pattern == "/me" or pattern.starts_with("/me/") { ann.browser } else { preparer() }
+      path = pattern.replace("/files/:file", ann.file).replace(":id", ann.id)
+      for name in names.words() {
+        reply = by.call(method, "{path}?{name.percent_encode()}=", "")
+        if names_taken("{method} {pattern}").words().has(name) {
+          expect not reply.contains("unknown_name")
+        } else {
+          expect_unknown(reply, name)
+        }
+      }
+    }
+
+    expect saved_rows() == before
   })
 }
