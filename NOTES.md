@@ -21,6 +21,7 @@ None.
 15. Only a preparer can change a title.
 16. While my former partner and I have different titles for an item, no correction changes both unless the preparer says `for_both`.
 17. Only a preparer changes my name, and a detail that isn't sent is never changed, even when the preparer and I write at once.
+18. A request with a query name that its route doesn't take saves nothing.
 
 ## Other rules
 - Until they separate, both clients see all of the joint file's items, and owe all of its open requests. Neither is ever shown the other's email, phone or address.
@@ -33,7 +34,8 @@ None.
 - An answer takes its request's owners and mark once, as it's uploaded. A later dispute or decision about the request doesn't change a saved document.
 - An answer is marked as disputed only if its request was marked, and not if that only names no owner.
 - In a joint file, a paper of one client alone may answer a request for both, and closes it for both.
-- A refused write adds no item and closes no request.
+- A refused write changes nothing.
+- A query's names are checked after the caller and the file, and before any value or the body. They have to match in case, and `field` has the first that doesn't, even if it has no value.
 - A request that both owe becomes one for each. An answer from one client doesn't close the other's, or show in their file.
 - Requests that were closed before the separation stay in the joint file, which only preparers can then read. They can't be disputed or decided.
 - After the separation only a preparer can raise a dispute. A preparer can decide about any of the joint file's items but a joint return, before or after it, and can decide again.

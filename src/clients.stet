@@ -10,6 +10,7 @@ import server/verbs { Verbs }
 import ./access { Client, Clients, Preparer }
 import ./items { Paging }
 import ./ownership { Side }
+import ./query { NoQuery, OnlyNames }
 
 pub fn add_routes(edit router: http.Router<Text>) {
   router.query("GET /me", show_me)
@@ -38,14 +39,20 @@ pub Details is Row
 data Profile is Json, Row { id: Uuid, file_id: Uuid, side: Side, details: Details }
 data Listed is Json, Row { id: Uuid, file_id: Uuid, side: Side, name: Text }
 
-fn show_me(me: Client, edit tx: Tx) -> Profile {
+fn show_me(me: Client, edit tx: Tx, _: NoQuery) -> Profile {
   error.found(tx.find<Profile>(me.own_row(), me.id))
 }
 
 data Search is http.Query { name: Name? = none }
 
 // This is how a preparer finds a file.
-fn list_clients(preparer: Preparer, edit tx: Tx, search: Search, paging: Paging) -> Page<Listed> {
+fn list_clients(
+  preparer: Preparer,
+  edit tx: Tx,
+  _: OnlyNames<Search, Paging>,
+  search: Search,
+  paging: Paging,
+) -> Page<Listed> {
   var rows = access.all_clients(preparer)
   if search.name is some(part) {
     rows = rows.where("name ilike '%' || {db.escape_like(part)} || '%'")
@@ -54,12 +61,12 @@ fn list_clients(preparer: Preparer, edit tx: Tx, search: Search, paging: Paging)
   tx.page<Listed>(rows, "name, id", paging.page())
 }
 
-fn show_client(preparer: Preparer, edit tx: Tx, id: Uuid) -> Profile {
+fn show_client(preparer: Preparer, edit tx: Tx, id: Uuid, _: NoQuery) -> Profile {
   error.found(tx.find<Profile>(access.all_clients(preparer), id))
 }
 
 // A preparer finds a file by its client's name, so a client mustn't be able to take another's.
-fn change_my_details(me: Client, edit tx: Tx, changes: http.Patch<Details>) {
+fn change_my_details(me: Client, edit tx: Tx, _: NoQuery, changes: http.Patch<Details>) {
   saved = error.found(tx.find_for_update<Profile>(me.own_row(), me.id))
   details = changes.applied_to(saved.details)
   if details.name != saved.details.name {
@@ -69,14 +76,20 @@ fn change_my_details(me: Client, edit tx: Tx, changes: http.Patch<Details>) {
   tx.save(me.own_row(), saved, Profile { ..saved, details })
 }
 
-fn change_details(preparer: Preparer, edit tx: Tx, id: Uuid, changes: http.Patch<Details>) {
+fn change_details(
+  preparer: Preparer,
+  edit tx: Tx,
+  id: Uuid,
+  _: NoQuery,
+  changes: http.Patch<Details>,
+) {
   clients = access.all_clients(preparer)
   saved = error.found(tx.find_for_update<Profile>(clients, id))
   tx.save(clients, saved, Profile { ..saved, details: changes.applied_to(saved.details) })
 }
 
 // The client's last token stops working.
-fn replace_token(preparer: Preparer, edit tx: Tx, id: Uuid) -> http.Response {
+fn replace_token(preparer: Preparer, edit tx: Tx, id: Uuid, _: NoQuery) -> http.Response {
   token = auth.new_token()
   tx.must_change("""
     update {access.all_clients(preparer)}

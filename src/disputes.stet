@@ -10,6 +10,7 @@ import server/verbs { Verbs }
 import ./access { InFile, Preparer, PreparerInFile }
 import ./items { Paging }
 import ./ownership { Owners, Shares }
+import ./query { NoQuery, OnlyNames }
 import ./separation { Facts }
 import ./sorting { Kind, Question }
 import ./titles
@@ -39,7 +40,7 @@ fn disputable_item(edit tx: Tx, file: InFile, id: Uuid) -> Facts {
 }
 
 // A client can only reach the joint file until it's separated. After that, they tell the preparer.
-fn dispute(file: InFile, edit tx: Tx, id: Uuid) {
+fn dispute(file: InFile, edit tx: Tx, id: Uuid, _: NoQuery) {
   item = disputable_item(edit tx, file, id)
   tx.must_change("update {file.items_added()} set is_disputed = true where id = {id}")
   if file.stage == :separated {
@@ -89,7 +90,7 @@ fn Decision.owners_for(self, kind: Kind) -> Owners {
 
 // The preparer may also decide about an item that nobody has disputed, or decide again, since
 // that's how a mistake is put right.
-fn decide(preparer: PreparerInFile, edit tx: Tx, id: Uuid, decision: Decision) {
+fn decide(preparer: PreparerInFile, edit tx: Tx, id: Uuid, _: NoQuery, decision: Decision) {
   file = preparer.file
   item = disputable_item(edit tx, file, id)
   owners = decision.owners_for(item.kind)
@@ -126,7 +127,13 @@ fn Asked.as_shown(self) -> Asked {
 
 data Filter is http.Query { file_id: Uuid? = none }
 
-fn list_questions(preparer: Preparer, edit tx: Tx, filter: Filter, paging: Paging) -> Page<Asked> {
+fn list_questions(
+  preparer: Preparer,
+  edit tx: Tx,
+  _: OnlyNames<Filter, Paging>,
+  filter: Filter,
+  paging: Paging,
+) -> Page<Asked> {
   var rows: sql.Rows<Asked> =
     "select * from {access.all_items(preparer)} where question is not null"
   if filter.file_id is some(file_id) { rows = rows.where("file_id = {file_id}") }

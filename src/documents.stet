@@ -8,6 +8,7 @@ import server/verbs { Verbs }
 import ./access { InFile }
 import ./items { Added, Title }
 import ./ownership { Owners }
+import ./query { NoQuery, OnlyNames }
 import ./requests
 import ./sorting { Kind }
 
@@ -31,6 +32,7 @@ data Label is http.Query {
 fn upload(
   file: InFile,
   edit tx: Tx,
+  _: OnlyNames<Label>,
   label: Label,
   request: http.Request,
   body: http.Body,
@@ -96,7 +98,7 @@ pub fn size_of(edit tx: Tx, file: InFile, id: Uuid) -> Int {
 }
 
 // It's always sent as a download, so that a browser can't run what one client left for another.
-fn download(file: InFile, edit tx: Tx, id: Uuid) -> http.Response {
+fn download(file: InFile, edit tx: Tx, id: Uuid, _: NoQuery) -> http.Response {
   title = error.found(tx.one<Text>("select title from {file.items()} where id = {id}"))
   bytes = error.found(tx.one<List<u8>>("select bytes from {file.contents()} where item_id = {id}"))
   http.user_file_download("application/octet-stream", title, bytes)

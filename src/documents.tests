@@ -67,7 +67,8 @@ test "a document is saved with whether a preparer uploaded it" {
   with_server(() => {
     (wife, husband) = couple()
     (ann, _) = separated(wife, husband)
-    _ = ann.upload("Hers", "&is_from_preparer=true")
+    expect ann.try_upload("Forged", "&is_from_preparer=true").status() == 400
+    _ = ann.upload("Hers")
     _ = ann.via_preparer().upload("Pat's")
     expect test_db.rows("select title from item where is_from_preparer") == [["Pat's"]]
   })

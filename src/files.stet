@@ -9,6 +9,7 @@ import server/verbs { Verbs }
 import ./access { InFile, Preparer }
 import ./clients { Details }
 import ./ownership { Side }
+import ./query { NoQuery }
 
 pub fn add_routes(edit router: http.Router<Text>) {
   router.change("POST /files", open_joint_file)
@@ -18,7 +19,7 @@ pub fn add_routes(edit router: http.Router<Text>) {
 data Couple is Json { first: Details, second: Details }
 data Opened is Json { id: Uuid, first_client_id: Uuid, second_client_id: Uuid }
 
-fn open_joint_file(preparer: Preparer, edit tx: Tx, couple: Couple) -> Created<Opened> {
+fn open_joint_file(preparer: Preparer, edit tx: Tx, _: NoQuery, couple: Couple) -> Created<Opened> {
   id = row.required(
     tx.execute_one<Uuid>(
       "insert into {access.all_files(preparer)} (created_at) values (now()) returning id"
@@ -39,7 +40,7 @@ fn add_client(edit tx: Tx, preparer: Preparer, file_id: Uuid, side: Side, new: D
 data Member is Json, Row { id: Uuid, side: Side, name: Text, file_id: Uuid }
 data Overview is Json { id: Uuid, stage: Text, joint_id: Uuid?, clients: List<Member> }
 
-fn show_file(file: InFile, edit tx: Tx) -> Overview {
+fn show_file(file: InFile, edit tx: Tx, _: NoQuery) -> Overview {
   stage = match file.stage {
     :joint => "joint"
     :separated => "separated"

@@ -10,6 +10,7 @@ import server/row
 import server/verbs { Verbs }
 import ./access { Filed, InFile, PreparerInFile }
 import ./ownership { Owners, Percent, Shares, Side }
+import ./query { NoQuery, OnlyNames }
 import ./sorting { Kind }
 import ./stage { Stage }
 import ./titles { Titles }
@@ -35,7 +36,7 @@ NewItem is Json { tag = :member("kind") }
 
 pub data Added is Json { id: Uuid }
 
-fn add_item(preparer: PreparerInFile, edit tx: Tx, new: NewItem) -> Created<Added> {
+fn add_item(preparer: PreparerInFile, edit tx: Tx, _: NoQuery, new: NewItem) -> Created<Added> {
   file = preparer.file
   id = match new {
     :income(named) => add(edit tx, file, :income, named.title, named.owners)
@@ -201,7 +202,13 @@ pub proof fn entry_tells_nothing_of_others(
 
 data Filter is http.Query { kind: Kind? = none }
 
-fn list_items(file: InFile, edit tx: Tx, filter: Filter, paging: Paging) -> Page<Entry> {
+fn list_items(
+  file: InFile,
+  edit tx: Tx,
+  _: OnlyNames<Filter, Paging>,
+  filter: Filter,
+  paging: Paging,
+) -> Page<Entry> {
   var rows = file.items()
   if filter.kind is some(kind) { rows = rows.where("kind = {kind}") }
   page = tx.page<Filed>(rows, "created_at, id", paging.page())

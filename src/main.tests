@@ -84,6 +84,7 @@ table Write      | usual_status: Int {
   dispute        | 204
   upload         | 201
   refused_upload | 404
+  misspelt       | 400
 }
 
 fn try_write(by: Person, write: Write, item: Str) -> Int {
@@ -92,6 +93,7 @@ fn try_write(by: Person, write: Write, item: Str) -> Int {
     :dispute => try_dispute(by.browser, by.file, item)
     :upload => by.try_upload("Scan").status()
     :refused_upload => by.try_upload("Scan", "&answers={by.id}").status()
+    :misspelt => by.try_upload("Scan", "&owner=first").status()
   }
 }
 

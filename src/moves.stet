@@ -10,6 +10,7 @@ import ./access { Filed, InFile, Preparer, PreparerInBoth }
 import ./documents
 import ./items { Paging }
 import ./ownership { Side }
+import ./query { NoQuery, OnlyNames }
 import ./requests
 import ./sorting { Kind }
 
@@ -55,7 +56,7 @@ fn check_may_move(item: Filed, origin: Origin) {
 // `answers` is a request in the new file, for the document to close.
 data Wanted is Json { answers: Uuid? = none }
 
-fn move_item(preparer: PreparerInBoth, edit tx: Tx, id: Uuid, wanted: Wanted) {
+fn move_item(preparer: PreparerInBoth, edit tx: Tx, id: Uuid, _: NoQuery, wanted: Wanted) {
   // The former partner is never handed a client's upload, or anything from the joint file.
   claim before hand_over(_, _, handed) {
     any origin_of(_, file, item_id) returned origin {
@@ -132,7 +133,13 @@ Moved is Row {
 
 data Filter is http.Query { file_id: Uuid? = none }
 
-fn list_moves(preparer: Preparer, edit tx: Tx, filter: Filter, paging: Paging) -> Page<Moved> {
+fn list_moves(
+  preparer: Preparer,
+  edit tx: Tx,
+  _: OnlyNames<Filter, Paging>,
+  filter: Filter,
+  paging: Paging,
+) -> Page<Moved> {
   var rows: sql.Rows<Moved> = """
     select move.*, item.kind
     from {access.all_moves(preparer)} join {access.all_items(preparer)} on item.id = move.item_id

@@ -41,6 +41,15 @@ test "a list, a separation and a client's own page refuse a name that they don't
   })
 }
 
+test "the caller is checked before the query's names" {
+  with_server(() => {
+    (_, ann, bo) = former_couple()
+    expect anonymous().get("/me?x=1").status() == 401
+    expect ann.browser.get("/questions?x=1").status() == 403
+    expect ann.browser.get("{bo.file}/items?x=1").status() == 404
+  })
+}
+
 // As README.md lists them. A route that isn't here takes no names.
 table names_taken(route: Str) -> Str {
   "GET /clients"                => "name limit after"

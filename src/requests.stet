@@ -9,6 +9,7 @@ import server/row
 import server/verbs { Verbs }
 import ./access { Client, Filed, InFile, PreparerInFile }
 import ./items { Paging }
+import ./query { NoQuery, OnlyNames }
 import ./separation { Facts }
 import ./sorting
 
@@ -19,7 +20,7 @@ pub fn add_routes(edit router: http.Router<Text>) {
 
 data Owed is Json, Row { id: Uuid, title: Text, created_at: Moment }
 
-fn list_owed(me: Client, edit tx: Tx, paging: Paging) -> Page<Owed> {
+fn list_owed(me: Client, edit tx: Tx, _: OnlyNames<Paging>, paging: Paging) -> Page<Owed> {
   owed = me.file.items().where("kind = 'request' and not is_closed")
   tx.page<Owed>(owed, "created_at, id", paging.page())
 }
@@ -102,7 +103,7 @@ data Wanted is Json { is_closed: Bool }
 
 // The preparer closes a request that's no longer needed, or reopens one that got the wrong paper.
 // That paper stays in the file.
-fn open_or_close(preparer: PreparerInFile, edit tx: Tx, id: Uuid, wanted: Wanted) {
+fn open_or_close(preparer: PreparerInFile, edit tx: Tx, id: Uuid, _: NoQuery, wanted: Wanted) {
   file = preparer.file
   file.stage.check_in_use()
   request = find_request(edit tx, file, id)

@@ -9,6 +9,7 @@ import server/row
 import server/verbs { Verbs }
 import ./access { Preparer, PreparerInFile }
 import ./ownership { Owners, Side, includes }
+import ./query { NoQuery }
 import ./sorting { Kind, Placement, Question }
 
 pub fn add_routes(edit router: http.Router<Text>) {
@@ -24,7 +25,7 @@ pub data Facts { id: Uuid, kind: Kind, owners: Owners, is_disputed: Bool }
 pub Facts is Row
 
 // The joint file stays as the practice's record, with its closed requests. No client can reach it.
-fn separate(preparer: PreparerInFile, edit tx: Tx) -> Created<Separated> {
+fn separate(preparer: PreparerInFile, edit tx: Tx, _: NoQuery) -> Created<Separated> {
   (staff, joint) = (preparer.staff, preparer.file)
   if joint.stage != :joint {
     fail error.conflict("this file is already separated", code: "separated")

@@ -10,6 +10,7 @@ import server/verbs { Verbs }
 import ./access { Filed, InFile, PreparerWithJoint }
 import ./items { Title }
 import ./ownership { Side }
+import ./query { NoQuery }
 import ./stage { Stage }
 
 pub fn add_routes(edit router: http.Router<Text>) {
@@ -91,7 +92,13 @@ fn Titles.corrected_in(self, file: InFile, title: Str, for_both: Bool) -> Titles
 
 data Correction is Json { title: Title, for_both: Bool = false }
 
-fn correct_title(caller: PreparerWithJoint, edit tx: Tx, id: Uuid, correction: Correction) {
+fn correct_title(
+  caller: PreparerWithJoint,
+  edit tx: Tx,
+  id: Uuid,
+  _: NoQuery,
+  correction: Correction,
+) {
   (file, title) = (caller.preparer.file, correction.title)
   item = error.found(tx.find<Filed>(file.items(), id))
 
