@@ -14,9 +14,13 @@ import ./documents
 import ./files
 import ./items
 import ./moves
+import ./query
 import ./requests
 import ./separation
 import ./titles
+
+// No route writes to the database until it has found that it takes each name in the query.
+claim before db.Db.write() inside http.run_route { query.check_names returned _ }
 
 fn add_routes(edit router: http.Router<Text>) {
   files.add_routes(edit router)
