@@ -2,7 +2,7 @@
 """A second dependent of the same title, new or corrected, is refused in real races and among three full files."""
 from concurrent.futures import ThreadPoolExecutor
 
-from serving import PREPARER, call, open_file, send, server, sql, timed
+from serving import PREPARER, call, open_file, send, server, sql, timed, whole_list
 
 MAX_ITEMS = 10_000
 LONG_NAME = "ᾇ" * 190  # A letter with three accents is slow to compare.
@@ -66,3 +66,7 @@ with server():
     item_id = call(PREPARER, "GET", f"/files/{bos_id}/items")["items"][0]["id"]
     with timed("a correction among 40,000 titles"):
         assert correct_dependent(bos_id, item_id, "ᾇ" * 200)
+    with timed("a full joint file with two titles for each item"):
+        entries = whole_list(PREPARER, f"/files/{joint_id}/items")
+        assert len(entries) == MAX_ITEMS - 1
+        assert all(e["first_title"] == e["title"] == e["second_title"].replace("kept", "ours") for e in entries)
