@@ -25,12 +25,12 @@ fn mover_and_other(wife: Person, husband: Person, is_ann_moving: Bool) -> (Perso
 fn start_a_new_life(mover: Person, shared_request: Str, unwanted_request: Str) -> Reply {
   side = mover.browser.get("/me").text_at("side")
   _ = mover.upload("Lease", "&answers={shared_request}")
-  expect try_set_closed(mover.file, shared_request, false) == 204
+  expect try_set_closed(mover.file, shared_request, false).status() == 204
   _ = mover.upload("Scan", "&answers={shared_request}")
   _ = mover.upload("Scan")
   for kind in ["income", "dependent", "request"] { _ = add_named(mover.file, kind, "New", side) }
   _ = add_property(mover.file, "Flat", `{"` + side + `":50,"others":50}`)
-  expect try_set_closed(mover.file, unwanted_request, true) == 204
+  expect try_set_closed(mover.file, unwanted_request, true).status() == 204
   expect try_correct(mover.file, shared_request, "Deed, to 4 Elm Street").status() == 204
   expect preparer().put("/clients/{mover.id}/details", `{"name":"Lee"}`).status() == 204
   mover.browser.put("/me/details", `{"address":"4 Elm Street"}`)
@@ -42,9 +42,9 @@ fn settle_every_way(joint: Str, request: Str, watcher: Person) {
   steps = "disputed first second disputed second first disputed both first both second both"
   for step in steps.words() {
     status = if step == "disputed" {
-      try_dispute(preparer(), joint, request)
+      try_dispute(preparer(), joint, request).status()
     } else {
-      try_decide(joint, request, `{"owners":"` + step + `"}`)
+      try_decide(joint, request, `{"owners":"` + step + `"}`).status()
     }
 
     expect status == 204

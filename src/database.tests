@@ -87,11 +87,12 @@ test "the database refuses to put a request on the list of a client who doesn't 
     joint = wife.file
     _ = add_named(joint, "request", "W-2", "first")
     _ = add_named(joint, "request", "Receipts", "nobody")
-    expect try_set_closed(joint, add_named(joint, "request", "Passport", "both"), true) == 204
+    expect try_set_closed(joint, add_named(joint, "request", "Passport", "both"), true).status()
+      == 204
     deed = add_named(joint, "request", "Deed", "both")
     (ann, _) = separated(wife, husband)
-    expect try_set_closed(ann.file, deed, true) == 204
-      and try_dispute(preparer(), joint, deed) == 204
+    expect try_set_closed(ann.file, deed, true).status() == 204
+      and try_dispute(preparer(), joint, deed).status() == 204
 
     for title in ["W-2", "Receipts", "Passport", "Deed"] {
       expect file_with(title, "second").contains("item_is_sorted")
@@ -159,8 +160,8 @@ test "the database refuses to take a closed request from a client, or to move it
     (wife, husband) = couple()
     deed = add_named(wife.file, "request", "Deed", "both")
     (ann, _) = separated(wife, husband)
-    expect try_set_closed(ann.file, deed, true) == 204
-    expect try_dispute(preparer(), wife.file, deed) == 204
+    expect try_set_closed(ann.file, deed, true).status() == 204
+    expect try_dispute(preparer(), wife.file, deed).status() == 204
     expect unfile("Deed", "first").contains("closed_request_is_kept")
 
     moved = outcome(

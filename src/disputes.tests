@@ -2,7 +2,7 @@ import keys { FakeKeys }
 import server/scenarios
 import ./practice {
   add_named, add_property, couple, open_questions, preparer, separated, titles_at, try_decide,
-  try_dispute, try_separate, try_set_closed, with_server,
+  expect_conflict, try_add_named, try_dispute, try_separate, try_set_closed, with_server,
 }
 
 with scenarios
@@ -17,17 +17,17 @@ test "a disputed dependent is with neither client until the preparer decides" {
     joint = wife.file
     (kit, sam) =
       (add_named(joint, "dependent", "Kit", "first"), add_named(joint, "dependent", "Sam", "both"))
-    expect try_dispute(husband.browser, joint, kit) == 204
+    expect try_dispute(husband.browser, joint, kit).status() == 204
 
     (ann, bo) = separated(wife, husband)
     expect ann.titles() == "" and bo.titles() == "" and open_questions() == "Kit, Sam"
     for refused in [`{"owners":"both"}`, `{"owners":"nobody"}`, `{}`, `{"shares":{"first":100}}`] {
-      expect try_decide(joint, sam, refused) == 400
+      expect try_decide(joint, sam, refused).status() == 400
     }
 
     expect bo.browser.put("{joint}/items/{sam}/decision", to_bo).status() == 403
     expect bo.browser.get("/questions").status() == 403
-    expect try_decide(joint, sam, to_bo) == 204
+    expect try_decide(joint, sam, to_bo).status() == 204
     expect ann.titles() == "" and bo.titles() == "Sam" and open_questions() == "Kit"
     expect preparer().get("/questions").text_at("items.0.question") == "disputed"
   })
@@ -39,12 +39,13 @@ test "after the separation, the preparer can reopen a question or correct a deci
     joint = wife.file
     sam = add_named(joint, "dependent", "Sam", "first")
     (ann, bo) = separated(wife, husband)
-    expect try_dispute(bo.browser, joint, sam) == 404
-      and try_dispute(ann.browser, ann.file, sam) == 409
-    expect try_dispute(preparer(), joint, sam) == 204
+    expect try_dispute(bo.browser, joint, sam).status() == 404
+      and try_dispute(ann.browser, ann.file, sam).status() == 409
+    expect try_dispute(preparer(), joint, sam).status() == 204
     expect ann.titles() == "" and open_questions() == "Sam"
 
-    expect try_decide(joint, sam, to_ann) == 204 and try_decide(joint, sam, to_bo) == 204
+    expect try_decide(joint, sam, to_ann).status() == 204
+      and try_decide(joint, sam, to_bo).status() == 204
     expect ann.titles() == "" and bo.titles() == "Sam" and open_questions() == ""
   })
 }
@@ -55,19 +56,21 @@ test "a disputed document stays within reach, and a joint return can't be taken 
     joint = wife.file
     (w2, receipt) = (wife.upload("W-2", "&owners=first"), wife.upload("Receipt"))
     past = wife.via_preparer().upload("Return", "&is_joint_return=true")
-    expect try_dispute(husband.browser, joint, w2) == 204
+    expect try_dispute(husband.browser, joint, w2).status() == 204
 
     (ann, bo) = separated(wife, husband)
     expect ann.titles() == "Receipt, Return, W-2" and bo.titles() == "Receipt, Return"
     expect open_questions() == "Receipt, W-2"
-    expect try_dispute(preparer(), joint, past) == 409 and try_decide(joint, past, to_ann) == 409
-    expect try_decide(joint, receipt, `{"owners":"nobody"}`) == 400
-    expect try_decide(joint, receipt, to_bo) == 204
+    expect try_dispute(preparer(), joint, past).status() == 409
+      and try_decide(joint, past, to_ann).status() == 409
+    expect try_decide(joint, receipt, `{"owners":"nobody"}`).status() == 400
+    expect try_decide(joint, receipt, to_bo).status() == 204
     expect ann.download(receipt).status() == 404 and bo.download(receipt).status() == 200
 
     // What's added later can't be handed to the other client.
     lease = ann.upload("Lease")
-    expect try_decide(joint, lease, to_bo) == 404 and try_decide(ann.file, lease, to_bo) == 409
+    expect try_decide(joint, lease, to_bo).status() == 404
+      and try_decide(ann.file, lease, to_bo).status() == 409
   })
 }
 
@@ -76,13 +79,13 @@ test "a disputed property keeps its shares until new ones total one hundred perc
     (wife, husband) = couple()
     joint = wife.file
     house = add_property(joint, "House", `{"first":50,"second":50}`)
-    expect try_dispute(wife.browser, joint, house) == 204
+    expect try_dispute(wife.browser, joint, house).status() == 204
 
     (ann, bo) = separated(wife, husband)
-    expect try_decide(joint, house, `{"shares":{"first":70,"second":50}}`) == 400
-    expect try_decide(joint, house, to_ann) == 400
+    expect try_decide(joint, house, `{"shares":{"first":70,"second":50}}`).status() == 400
+    expect try_decide(joint, house, to_ann).status() == 400
     expect bo.browser.get("{bo.file}/items").json_at("items.0.share") == "50.00"
-    expect try_decide(joint, house, `{"shares":{"first":100}}`) == 204
+    expect try_decide(joint, house, `{"shares":{"first":100}}`).status() == 204
     expect ann.browser.get("{ann.file}/items").json_at("items.0.share") == "100.00"
     expect bo.titles() == ""
   })
@@ -95,8 +98,8 @@ test "a client isn't asked again for a paper that they've sent" {
     deed = add_named(joint, "request", "Deed", "both")
     (ann, bo) = separated(wife, husband)
     _ = ann.upload("Scan", "&answers={deed}")
-    expect try_dispute(preparer(), joint, deed) == 204 and bo.owed() == ""
-    expect try_decide(joint, deed, `{"owners":"both"}`) == 204
+    expect try_dispute(preparer(), joint, deed).status() == 204 and bo.owed() == ""
+    expect try_decide(joint, deed, `{"owners":"both"}`).status() == 204
     expect ann.owed() == "" and bo.owed() == "Deed"
   })
 }
@@ -107,14 +110,18 @@ test "a request can't be reopened while it's disputed, or for a client who no lo
     joint = wife.file
     deed = add_named(joint, "request", "Deed", "both")
     (ann, bo) = separated(wife, husband)
-    expect try_set_closed(bo.file, deed, true) == 204
+    expect try_set_closed(bo.file, deed, true).status() == 204
 
-    expect try_dispute(preparer(), joint, deed) == 204
-    expect try_set_closed(bo.file, deed, false) == 409 and bo.owed() == ""
-    expect try_decide(joint, deed, to_ann) == 204
-    expect try_set_closed(bo.file, deed, false) == 409 and bo.owed() == "" and ann.owed() == "Deed"
-    expect try_decide(joint, deed, to_bo) == 204
-    expect try_set_closed(bo.file, deed, false) == 204 and bo.owed() == "Deed" and ann.owed() == ""
+    expect try_dispute(preparer(), joint, deed).status() == 204
+    expect try_set_closed(bo.file, deed, false).status() == 409 and bo.owed() == ""
+    expect try_decide(joint, deed, to_ann).status() == 204
+    expect try_set_closed(bo.file, deed, false).status() == 409
+      and bo.owed() == ""
+      and ann.owed() == "Deed"
+    expect try_decide(joint, deed, to_bo).status() == 204
+    expect try_set_closed(bo.file, deed, false).status() == 204
+      and bo.owed() == "Deed"
+      and ann.owed() == ""
   })
 }
 
@@ -122,11 +129,35 @@ test "a decision before the separation leaves nothing to ask, and questions can 
   with_server(() => {
     (ann, _) = couple()
     (other, _) = couple()
-    expect try_decide(ann.file, add_named(ann.file, "dependent", "Sam", "both"), to_ann) == 204
+    expect try_decide(ann.file, add_named(ann.file, "dependent", "Sam", "both"), to_ann).status()
+      == 204
     _ = add_named(other.file, "income", "Rent", "nobody")
     expect try_separate(ann.file).int_at("questions") == 0
     expect try_separate(other.file).int_at("questions") == 1
     expect titles_at(preparer(), "/questions?file_id={ann.file.trim_prefix("/files/")}") == ""
     expect titles_at(preparer(), "/questions?file_id={other.file.trim_prefix("/files/")}") == "Rent"
+  })
+}
+
+test "each conflict has a code that says why" {
+  with_server(() => {
+    (wife, husband) = couple()
+    joint = wife.file
+    past = wife.via_preparer().upload("Return", "&is_joint_return=true")
+    deed = add_named(joint, "request", "Deed", "both")
+    w2 = add_named(joint, "request", "W-2", "first")
+    expect try_set_closed(joint, w2, true).status() == 204
+    expect_conflict(try_dispute(preparer(), joint, w2), "closed")
+    expect_conflict(wife.via_preparer().try_upload("Scan", "&answers={w2}"), "closed")
+    expect_conflict(try_dispute(preparer(), joint, past), "joint_return")
+
+    (ann, bo) = separated(wife, husband)
+    expect_conflict(try_dispute(preparer(), ann.file, deed), "not_joint")
+    expect_conflict(try_separate(joint), "separated")
+    expect_conflict(try_add_named(preparer(), joint, "income", "Job", "first"), "separated")
+
+    expect try_set_closed(bo.file, deed, true).status() == 204
+    expect try_decide(joint, deed, to_ann).status() == 204
+    expect_conflict(try_set_closed(bo.file, deed, false), "not_owed")
   })
 }

@@ -151,7 +151,7 @@ test "an upload is saved just when no header says that it isn't the file itself"
           expect ann.titles() == "W2" and ann.owed() == "W2"
         } else {
           expect ann.download(reply.text_at("id")).body == w2 and ann.owed() == ""
-          expect try_set_closed(ann.file, request, false) == 204
+          expect try_set_closed(ann.file, request, false).status() == 204
         }
       }
     }

@@ -88,7 +88,7 @@ test "a dependent's title stays taken in both own files, before and after a deci
     sam = add_named(wife.file, "dependent", "Sam", "both")
     (ann, bo) = separated(wife, husband)
     for file in [ann.file, bo.file] { expect_duplicate(try_dependent(file, "Sam")) }
-    expect try_decide(wife.file, sam, `{"owners":"first"}`) == 204
+    expect try_decide(wife.file, sam, `{"owners":"first"}`).status() == 204
     expect_duplicate(try_dependent(bo.file, "Sam"))
     expect ann.titles() == "Sam" and bo.titles() == ""
   })
@@ -132,7 +132,7 @@ test "a file that already has a dependent's title twice goes on working" {
     expect duplicated == "saved"
 
     (ann, bo) = separated(wife, husband)
-    expect try_decide(wife.file, sam, `{"owners":"first"}`) == 204
+    expect try_decide(wife.file, sam, `{"owners":"first"}`).status() == 204
     expect try_dependent(bo.file, "Kim").status() == 201
     expect_duplicate(try_dependent(bo.file, "SAM"))
     expect ann.titles() == "Sam" and bo.titles() == "Kim, Sam"

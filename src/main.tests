@@ -90,7 +90,7 @@ table Write      | usual_status: Int {
 fn try_write(by: Person, write: Write, item: Str) -> Int {
   match write {
     :details => by.browser.put("/me/details", `{"phone":"555 0100"}`).status()
-    :dispute => try_dispute(by.browser, by.file, item)
+    :dispute => try_dispute(by.browser, by.file, item).status()
     :upload => by.try_upload("Scan").status()
     :refused_upload => by.try_upload("Scan", "&answers={by.id}").status()
     :misspelt => by.try_upload("Scan", "&owner=first").status()
@@ -110,7 +110,9 @@ test "each of a client's writes counts toward their limit for the day, and towar
 
     expect bo.owed() == "Deed"
     expect try_write(ann, spent_on, deed) == spent_on.usual_status
-    for _ in 0..3 { expect try_dispute(preparer(), bo.file, deed) == 204 }
+    for _ in 0..3 {
+      expect try_dispute(preparer(), bo.file, deed).status() == 204
+    }
 
     wait(23h)
     expect try_write(bo, spent_on, deed) == 429

@@ -196,7 +196,7 @@ fn Item.refusal(self) -> Int? {
 
 fn Model.dispute(edit self, at: Int) {
   by = if @is_separated { preparer() } else { @person(:bo).browser }
-  status = try_dispute(by, @joint, @items[at].id)
+  status = try_dispute(by, @joint, @items[at].id).status()
   expect status == (@items[at].refusal() else 204)
   if status == 204 { @items[at].is_disputed = true }
 }
@@ -210,7 +210,7 @@ fn Model.decide(edit self, at: Int, names: Names) {
   }
 
   settles = names != :nobody and not (item.thing == :dependent and names == :both)
-  status = try_decide(@joint, item.id, decision)
+  status = try_decide(@joint, item.id, decision).status()
   expect status == (item.refusal() else if settles { 204 } else { 400 })
   if status == 204 {
     item.names = names
@@ -270,7 +270,7 @@ fn Model.answer(edit self, at: Int, who: Who, upload: Upload = Upload {}) {
 // The preparer closes or reopens a request, in the file that the client is in.
 fn Model.set_closed(edit self, at: Int, who: Who, is_closed: Bool) {
   (item, file) = (@items[at], @file_of(who))
-  status = try_set_closed(@person(who).file, item.id, is_closed)
+  status = try_set_closed(@person(who).file, item.id, is_closed).status()
   has_request = item.thing == :request and item.is_in(file)
   expect status
     == if not has_request { 404 } else if is_closed or item.belongs_in(file) { 204 } else { 409 }

@@ -56,10 +56,11 @@ test "a disputed request leaves the file when its answer is moved" {
     deed = add_named(wife.file, "request", "Deed", "first")
     (ann, bo) = separated(wife, husband)
     paper = ann.via_preparer().upload("Paper", "&answers={deed}")
-    expect try_dispute(preparer(), wife.file, deed) == 204
+    expect try_dispute(preparer(), wife.file, deed).status() == 204
     expect try_move(ann.file, paper).status() == 204
     expect ann.titles() == "" and bo.titles() == "Paper" and open_questions() == "Deed"
-    expect try_decide(wife.file, deed, `{"owners":"first"}`) == 204 and ann.owed() == "Deed"
+    expect try_decide(wife.file, deed, `{"owners":"first"}`).status() == 204
+      and ann.owed() == "Deed"
   })
 }
 
@@ -88,7 +89,7 @@ test "a request is only moved while it's open, and leaves its paper behind" {
     slip = add_named(ann.file, "request", "Pay slip", "first")
     paper = ann.upload("Paper", "&answers={slip}")
     expect_conflict(try_move(ann.file, slip), "closed")
-    expect try_set_closed(ann.file, slip, false) == 204
+    expect try_set_closed(ann.file, slip, false).status() == 204
     expect try_move(ann.file, slip).status() == 204
     expect bo.owed() == "Pay slip" and bo.titles() == "Pay slip" and not entries(bo).contains(paper)
     expect ann.titles() == "Paper" and ann.download(paper).status() == 200
@@ -146,7 +147,7 @@ test "a move that can't answer its request changes nothing" {
     before = entries(ann).body
     expect try_move_as_answer(ann.file, job, his).status() == 400
 
-    expect try_set_closed(bo.file, his, true) == 204
+    expect try_set_closed(bo.file, his, true).status() == 204
     expect_conflict(try_move_as_answer(ann.file, paper, his), "closed")
     for id in [hers, paper] {
       expect try_move_as_answer(ann.file, paper, id).status() == 404
@@ -260,7 +261,7 @@ test "a request that's given to the other client while its answer is moved is th
       only: [],
       () => tasks.all(
         () => try_move(bo.file, paper).status(),
-        () => try_decide(wife.file, deed, `{"owners":"first"}`),
+        () => try_decide(wife.file, deed, `{"owners":"first"}`).status(),
       ),
     )
 

@@ -1,5 +1,5 @@
 // What the scenes share. They run the real server beside an empty database, on a simulated network
-// and clock.
+// and clock. A helper whose name begins with `try_` returns the reply, whatever its status.
 import json
 import sql
 import server/db { Schema }
@@ -121,18 +121,16 @@ pub fn separated(ann: Person, bo: Person) -> (Person, Person) {
   (signed_in("ann", ann.id), signed_in("bo", bo.id))
 }
 
-pub fn try_dispute(browser: TestClient, file: Str, id: Str) -> Int {
-  browser.post("{file}/items/{id}/dispute", "").status()
+pub fn try_dispute(browser: TestClient, file: Str, id: Str) -> Reply {
+  browser.post("{file}/items/{id}/dispute", "")
 }
 
-pub fn try_decide(file: Str, id: Str, decision: Str) -> Int {
-  preparer().put("{file}/items/{id}/decision", decision).status()
+pub fn try_decide(file: Str, id: Str, decision: Str) -> Reply {
+  preparer().put("{file}/items/{id}/decision", decision)
 }
 
-pub fn try_set_closed(file: Str, id: Str, is_closed: Bool) -> Int {
-  preparer()
-    .put("{file}/requests/{id}", json.object().put("is_closed", is_closed).finish())
-    .status()
+pub fn try_set_closed(file: Str, id: Str, is_closed: Bool) -> Reply {
+  preparer().put("{file}/requests/{id}", json.object().put("is_closed", is_closed).finish())
 }
 
 pub fn try_move(file: Str, id: Str) -> Reply { preparer().post("{file}/items/{id}/move", `{}`) }
@@ -173,5 +171,5 @@ pub fn moves_of(joint: Str) -> List<Text> {
 }
 
 pub fn expect_conflict(reply: Reply, code: Str) {
-  expect reply.status() == 409 and reply.body.contains(json.quote(code))
+  expect reply.status() == 409 and reply.text_at("code") == code
 }

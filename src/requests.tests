@@ -64,12 +64,12 @@ test "a request that's reopened while it's given to the other client ends up on 
     (wife, husband) = couple()
     id = add_named(wife.file, "request", "Deed", "both")
     (ann, bo) = separated(wife, husband)
-    expect try_set_closed(ann.file, id, true) == 204
+    expect try_set_closed(ann.file, id, true).status() == 204
     (reopened, decided) = simulate(
       only: [],
       () => tasks.all(
-        () => try_set_closed(ann.file, id, false),
-        () => try_decide(wife.file, id, `{"owners":"second"}`),
+        () => try_set_closed(ann.file, id, false).status(),
+        () => try_decide(wife.file, id, `{"owners":"second"}`).status(),
       ),
     )
 
@@ -87,7 +87,7 @@ test "a request that's answered while it's given to the other client keeps its a
       only: [],
       () => tasks.all(
         () => ann.try_upload("Scan", "&answers={id}").status(),
-        () => try_decide(wife.file, id, `{"owners":"second"}`),
+        () => try_decide(wife.file, id, `{"owners":"second"}`).status(),
       ),
     )
 
@@ -100,11 +100,11 @@ test "a request that's reopened during a separation is owed, unless that was ref
   with_server(() => {
     (wife, _) = couple()
     id = add_named(wife.file, "request", "Deed", "first")
-    expect try_set_closed(wife.file, id, true) == 204
+    expect try_set_closed(wife.file, id, true).status() == 204
     (reopened, divided) = simulate(
       only: [],
       () => tasks.all(
-        () => try_set_closed(wife.file, id, false),
+        () => try_set_closed(wife.file, id, false).status(),
         () => try_separate(wife.file).status(),
       ),
     )
@@ -162,7 +162,7 @@ test "an answer that names both keeps them, and one to a disputed request is dis
     (wife, husband) = couple()
     deed = add_named(wife.file, "request", "Deed", "first")
     lease = add_named(wife.file, "request", "Lease", "first")
-    expect try_dispute(husband.browser, wife.file, deed) == 204
+    expect try_dispute(husband.browser, wife.file, deed).status() == 204
     hers = wife.upload("Hers", "&answers={deed}")
     theirs = wife.upload("Theirs", "&answers={lease}&owners=both")
     expect listed_as(wife, hers) == "first, disputed" and listed_as(wife, theirs) == "both"
@@ -184,9 +184,9 @@ test "an answer that races a dispute or a decision takes the request as it then 
       () => tasks.all(
         () => ann.upload("Scan", "&answers={id}"),
         () => if is_dispute {
-          try_dispute(bo.browser, bo.file, id)
+          try_dispute(bo.browser, bo.file, id).status()
         } else {
-          try_decide(bo.file, id, `{"owners":"second"}`)
+          try_decide(bo.file, id, `{"owners":"second"}`).status()
         },
       ),
     )

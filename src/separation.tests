@@ -126,7 +126,7 @@ test "a dependent who's disputed during a separation is with neither client, unl
     (disputed, divided) = simulate(
       only: [],
       () => tasks.all(
-        () => try_dispute(husband.browser, wife.file, sam),
+        () => try_dispute(husband.browser, wife.file, sam).status(),
         () => try_separate(wife.file).status(),
       ),
     )
@@ -160,8 +160,10 @@ test "opposite decisions at once leave a dependent with exactly one client" {
     sam = add_named(wife.file, "dependent", "Sam", "both")
     (ann, bo) = separated(wife, husband)
     decisions = [`{"owners":"first"}`, `{"owners":"second"}`]
-    statuses =
-      simulate(only: [], () => tasks.map_index(2, i => try_decide(wife.file, sam, decisions[i])))
+    statuses = simulate(
+      only: [],
+      () => tasks.map_index(2, i => try_decide(wife.file, sam, decisions[i]).status()),
+    )
     expect statuses == [204, 204]
     expect (ann.titles(), bo.titles()) is ("Sam", "") | ("", "Sam")
   })

@@ -57,7 +57,8 @@ test "a corrected dependent is still asked about" {
     expect asked.int_at("items.size") == 1 and asked.text_at("items.0.title") == "Sam"
     expect asked.text_at("items.0.question") == "claimed_by_both"
     expect ann.titles() == "" and bo.titles() == ""
-    expect try_decide(wife.file, sam, `{"owners":"second"}`) == 204 and bo.titles() == "Sam"
+    expect try_decide(wife.file, sam, `{"owners":"second"}`).status() == 204
+      and bo.titles() == "Sam"
   })
 }
 
@@ -145,8 +146,9 @@ test "a decision doesn't bring a client a correction from their former partner's
     expect try_correct(bo.file, salary, "Wages").status() == 404
     correct(ann.file, salary, "Salary at Acme")
 
-    expect try_decide(wife.file, salary, `{"owners":"second"}`) == 204 and bo.titles() == "Salary"
-    expect try_decide(wife.file, salary, `{"owners":"first"}`) == 204
+    expect try_decide(wife.file, salary, `{"owners":"second"}`).status() == 204
+      and bo.titles() == "Salary"
+    expect try_decide(wife.file, salary, `{"owners":"first"}`).status() == 204
     expect ann.titles() == "Salary at Acme"
   })
 }
@@ -190,10 +192,10 @@ test "a question shows the title that's kept for a client who doesn't have the i
     (joint, sam) = (wife.file, add_named(wife.file, "dependent", "Sam", "first"))
     (ann, bo) = separated(wife, husband)
     expect try_correct_for_both(ann.file, sam, "Kim").status() == 204
-    expect try_dispute(preparer(), joint, sam) == 204
+    expect try_dispute(preparer(), joint, sam).status() == 204
     expect titles_of(preparer().get("/questions")) == ["Kim", "Kim", "Sam"]
 
-    expect try_decide(joint, sam, `{"owners":"second"}`) == 204 and bo.titles() == "Sam"
+    expect try_decide(joint, sam, `{"owners":"second"}`).status() == 204 and bo.titles() == "Sam"
     correct(bo.file, sam, "Kim")
     expect titles_in(joint) == ["Kim"]
   })
@@ -248,7 +250,8 @@ test "a corrected dependent's old title is taken for as long as the former partn
       expect_conflict(added, "duplicate_dependent")
     }
 
-    expect try_decide(wife.file, sam, `{"owners":"second"}`) == 204 and bo.titles() == "Kim, Sam"
+    expect try_decide(wife.file, sam, `{"owners":"second"}`).status() == 204
+      and bo.titles() == "Kim, Sam"
     expect try_correct_for_both(wife.file, sam, "Samuel").status() == 204
     correct(bo.file, kim, "Sam")
     expect bo.titles() == "Sam, Samuel"
@@ -288,7 +291,7 @@ test "each client gets their own correction, when both come at once with a decis
     statuses = simulate(only: [], () => tasks.map_index(3, i => match i {
       0 => try_correct(ann.file, deed, "Hers").status()
       1 => try_correct(bo.file, deed, "His").status()
-      else => try_decide(wife.file, deed, `{"owners":"both"}`)
+      else => try_decide(wife.file, deed, `{"owners":"both"}`).status()
     }))
 
     expect statuses == [204, 204, 204] and ann.owed() == "Hers" and bo.owed() == "His"
