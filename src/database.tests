@@ -260,6 +260,12 @@ test "the database refuses half a move, and any change to the record" {
   })
 }
 
+// ## Upgrades
+
+// How many migrations an older build had. Steps are only added at the end, so these don't change.
+const before_requests_were_unfiled = 16  // The next is "unfile_requests_not_owed".
+const before_moves_had_titles = 30  // The next drops "move_is_final", for "record_moved_titles".
+
 const old_joint_file: Sql = """
   with joint as (insert into file default values returning id),
     clients as (
@@ -288,7 +294,7 @@ const old_separation: Sql = """
   """
 
 test "an upgrade takes a wrongly reopened request off the client's list, and nothing else" {
-  with_old_database(16, [old_joint_file, old_separation], () => {
+  with_old_database(before_requests_were_unfiled, [old_joint_file, old_separation], () => {
     clients = preparer().get("/clients")
     ann = signed_in("ann", clients.text_at("items.0.id"))
     bo = signed_in("bo", clients.text_at("items.1.id"))
@@ -312,12 +318,14 @@ const old_moves: Sql = """
   """
 
 test "an upgrade gives each entry in the record of moves its item's title" {
-  with_old_database(30, [old_moves], () => {
+  with_old_database(before_moves_had_titles, [old_moves], () => {
     record = preparer().get("/moves")
     expect record.text_at("items.0.title") == "first"
     expect record.text_at("items.1.title") == "second"
   })
 }
+
+// ## Conflicts
 
 // A sequence isn't rolled back, so it counts the tries.
 const conflicts_at_first: Sql = """

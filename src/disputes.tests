@@ -1,8 +1,8 @@
 import keys { FakeKeys }
 import server/scenarios
 import ./practice {
-  add_named, add_property, couple, open_questions, preparer, separated, titles_at, try_decide,
-  expect_conflict, try_add_named, try_dispute, try_separate, try_set_closed, with_server,
+  add_named, add_property, couple, expect_conflict, id_of, open_questions, preparer, separated,
+  titles_at, try_add_named, try_decide, try_dispute, try_separate, try_set_closed, with_server,
 }
 
 with scenarios
@@ -134,8 +134,8 @@ test "a decision before the separation leaves nothing to ask, and questions can 
     _ = add_named(other.file, "income", "Rent", "nobody")
     expect try_separate(ann.file).int_at("questions") == 0
     expect try_separate(other.file).int_at("questions") == 1
-    expect titles_at(preparer(), "/questions?file_id={ann.file.trim_prefix("/files/")}") == ""
-    expect titles_at(preparer(), "/questions?file_id={other.file.trim_prefix("/files/")}") == "Rent"
+    expect titles_at(preparer(), "/questions?file_id={id_of(ann.file)}") == ""
+    expect titles_at(preparer(), "/questions?file_id={id_of(other.file)}") == "Rent"
   })
 }
 

@@ -4,9 +4,9 @@ import json { Json, RawJson }
 import keys { FakeKeys }
 import server/scenarios { TestClient }
 import ./practice {
-  Person, add_named, add_property, couple, expect_conflict, signed_in, try_correct, try_separate,
-  try_set_closed, try_decide, try_dispute, preparer, try_add_named, try_correct_for_both, try_move,
-  try_move_as_answer, with_server,
+  Person, add_named, add_property, couple, expect_conflict, id_of, preparer, signed_in,
+  try_add_named, try_correct, try_decide, try_dispute, try_move, try_move_as_answer, try_separate,
+  try_set_closed, with_server,
 }
 
 with scenarios
@@ -341,11 +341,7 @@ fn Model.correct(edit self, at: Int, wanted: File, spelling: Spelling, for_both:
   item = @items[at]
   is_taken = item.thing == :dependent
     and @items.any(other => other.id != item.id and other.takes_up(spelling))
-  reply = match for_both {
-    some(flag) => try_correct_for_both(path, item.id, spelling.title, flag)
-    none => try_correct(path, item.id, spelling.title)
-  }
-
+  reply = try_correct(path, item.id, spelling.title, for_both)
   if not item.is_in(file) {
     expect reply.status() == 404
   } else if is_taken {
@@ -451,7 +447,7 @@ fn Item.as_question(self, joint: Str) -> Fields {
     ("id", @id),
     ("title", @title_in(:joint)),
     ("kind", @thing.name),
-    ("file_id", joint.trim_prefix("/files/")),
+    ("file_id", id_of(joint)),
     ("owners", @names.name),
     ("question", why),
   ])
@@ -462,7 +458,7 @@ fn Item.as_question(self, joint: Str) -> Fields {
 fn Item.as_move(self, joint: Str) -> Fields {
   quoted([
     ("item_id", @id),
-    ("file_id", joint.trim_prefix("/files/")),
+    ("file_id", id_of(joint)),
     ("kind", @thing.name),
     ("title", @title_in(:joint)),
     ("to", @names.name),

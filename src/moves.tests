@@ -4,9 +4,9 @@ import time
 import server/scenarios { Reply, wait }
 import server/test_db
 import ./practice {
-  add_named, add_property, colleague, couple, entries, expect_conflict, former_couple, moves_of,
-  open_questions, outcome, preparer, separated, try_add_named, try_decide, try_dispute, try_move,
-  try_move_as_answer, try_set_closed, with_server,
+  add_named, add_property, colleague, couple, entries, expect_conflict, former_couple, id_of,
+  moves_of, open_questions, outcome, preparer, separated, try_add_named, try_decide, try_dispute,
+  try_move, try_move_as_answer, try_set_closed, with_server,
 }
 
 with scenarios
@@ -182,7 +182,7 @@ test "the record lists every couple's moves, oldest first and in pages" {
     expect time.parse(moved_at) is some(at) and began <= at <= Clock.now()
     entry = json.object()
       .put("item_id", job)
-      .put("file_id", joint.trim_prefix("/files/"))
+      .put("file_id", id_of(joint))
       .put("kind", "income")
       .put("title", "Job")
       .put("to", "first")

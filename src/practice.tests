@@ -56,12 +56,16 @@ pub fn colleague() -> TestClient { with_token("quinn", colleague_token) }
 // A client who is signed in. `file` is the path of the file that they were in then.
 pub data Person { id: Text, file: Text, browser: TestClient }
 
+// The helpers name a file by its path. This returns its id.
+pub fn id_of(file: Str) -> Text { file.trim_prefix("/files/") }
+
 pub fn signed_in(name: Str, id: Str) -> Person {
   browser = with_token(name, preparer().post("/clients/{id}/token", "").text_at("token"))
   Person { id, file: "/files/{browser.get("/me").text_at("file_id")}", browser }
 }
 
-// Opens a joint file. Ann is its first client, and Bo its second.
+// Opens a joint file. Ann is its first client, and Bo its second. A test that goes on to separate
+// them calls Ann `wife` and Bo `husband` until then, so `wife.file` stays the joint file's path.
 pub fn couple() -> (Person, Person) {
   opened = preparer().post("/files", `{"first":{"name":"Ann"},"second":{"name":"Bo"}}`)
   (
@@ -115,10 +119,10 @@ pub fn Person.owed(self) -> Text { titles_at(@browser, "/me/owed") }
 
 pub fn try_separate(file: Str) -> Reply { preparer().post("{file}/separation", "") }
 
-// Separates a couple, and signs each of them in again.
-pub fn separated(ann: Person, bo: Person) -> (Person, Person) {
-  expect try_separate(ann.file).status() == 201
-  (signed_in("ann", ann.id), signed_in("bo", bo.id))
+// Separates a couple, which ends their tokens. Returns Ann and Bo, signed in to their own files.
+pub fn separated(wife: Person, husband: Person) -> (Person, Person) {
+  expect try_separate(wife.file).status() == 201
+  (signed_in("ann", wife.id), signed_in("bo", husband.id))
 }
 
 pub fn try_dispute(browser: TestClient, file: Str, id: Str) -> Reply {
@@ -141,13 +145,11 @@ pub fn try_move_as_answer(file: Str, id: Str, request: Str) -> Reply {
 
 pub fn open_questions() -> Text { titles_at(preparer(), "/questions") }
 
-pub fn try_correct(file: Str, id: Str, title: Str) -> Reply {
-  preparer().put("{file}/items/{id}/title", json.object().put("title", title).finish())
-}
-
-pub fn try_correct_for_both(file: Str, id: Str, title: Str, for_both: Bool = true) -> Reply {
-  body = json.object().put("title", title).put("for_both", for_both).finish()
-  preparer().put("{file}/items/{id}/title", body)
+// If `for_both` is none, it isn't sent.
+pub fn try_correct(file: Str, id: Str, title: Str, for_both: Bool? = none) -> Reply {
+  var body = json.object().put("title", title)
+  if for_both is some(flag) { body = body.put("for_both", flag) }
+  preparer().put("{file}/items/{id}/title", body.finish())
 }
 
 // Returns the joint file's path, Ann and Bo.
@@ -163,7 +165,7 @@ pub fn entries(person: Person, query: Str = "") -> Reply {
 
 // A couple's record, in order, as in "Lease to second by pat".
 pub fn moves_of(joint: Str) -> List<Text> {
-  reply = preparer().get("/moves?file_id={joint.trim_prefix("/files/")}")
+  reply = preparer().get("/moves?file_id={id_of(joint)}")
   List.filled_by(reply.int_at("items.size"), i => {
     (title, to) = (reply.text_at("items.{i}.title"), reply.text_at("items.{i}.to"))
     "{title} to {to} by {reply.text_at("items.{i}.by")}"

@@ -1,7 +1,7 @@
 import keys { FakeKeys }
 import server/scenarios { Reply, anonymous, served_routes }
 import server/test_db
-import ./practice { couple, former_couple, preparer, with_server }
+import ./practice { couple, former_couple, id_of, preparer, with_server }
 
 with scenarios
 with Keys, KeyChecks = FakeKeys.with_keys([("DATABASE_URL", "".bytes)])
@@ -28,7 +28,7 @@ test "an upload with a misspelt query name isn't saved" {
 test "a list, a separation and a client's own page refuse a name that they don't take" {
   with_server(() => {
     (ann, _) = couple()
-    id = ann.file.trim_prefix("/files/")
+    id = id_of(ann.file)
     expect_unknown(preparer().get("/questions?file={id}"), "file")
     expect_unknown(preparer().get("/moves?fileid={id}"), "fileid")
     expect_unknown(preparer().post("{ann.file}/separation?dry_run=true", ""), "dry_run")

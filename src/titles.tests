@@ -4,7 +4,7 @@ import server/scenarios { Reply, wait }
 import ./practice {
   add_named, add_property, colleague, couple, entries, expect_conflict, former_couple, moves_of,
   open_questions, outcome, preparer, separated, titles_at, try_add_named, try_correct, try_decide,
-  try_correct_for_both, try_dispute, try_move, with_server,
+  try_dispute, try_move, with_server,
 }
 
 with scenarios
@@ -133,7 +133,7 @@ test "a correction in one client's file shows everywhere but in their former par
 
     correct(partner.file, deed, "Deed, to Oak Road")
     expect client.owed() == "Deed, to Elm Street" and partner.owed() == "Deed, to Oak Road"
-    expect try_correct_for_both(wife.file, deed, "Deed, to Oak Road").status() == 204
+    expect try_correct(wife.file, deed, "Deed, to Oak Road", for_both: true).status() == 204
     expect client.owed() == "Deed, to Oak Road" and partner.owed() == "Deed, to Oak Road"
   })
 }
@@ -174,12 +174,12 @@ test "the joint file shows that the clients' titles differ, and only corrects bo
     correct(ann.file, deed, hers)
 
     expect_conflict(try_correct(joint, deed, hers), "titles_differ")
-    expect_conflict(try_correct_for_both(joint, deed, "Title deed", false), "titles_differ")
+    expect_conflict(try_correct(joint, deed, "Title deed", for_both: false), "titles_differ")
     expect bo.owed() == "Deed" and titles_in(joint) == [hers, hers, "Deed"]
     expect titles_in(ann.file) == [hers] and titles_of(entries(ann)) == [hers]
     expect titles_in(bo.file) == ["Deed"] and titles_of(entries(bo)) == ["Deed"]
 
-    expect try_correct_for_both(joint, deed, "Title deed").status() == 204
+    expect try_correct(joint, deed, "Title deed", for_both: true).status() == 204
     expect ann.owed() == "Title deed" and bo.owed() == "Title deed"
     expect titles_in(joint) == ["Title deed"]
     correct(joint, deed, "Deeds")
@@ -191,7 +191,7 @@ test "a question shows the title that's kept for a client who doesn't have the i
     (wife, husband) = couple()
     (joint, sam) = (wife.file, add_named(wife.file, "dependent", "Sam", "first"))
     (ann, bo) = separated(wife, husband)
-    expect try_correct_for_both(ann.file, sam, "Kim").status() == 204
+    expect try_correct(ann.file, sam, "Kim", for_both: true).status() == 204
     expect try_dispute(preparer(), joint, sam).status() == 204
     expect titles_of(preparer().get("/questions")) == ["Kim", "Kim", "Sam"]
 
@@ -252,7 +252,7 @@ test "a corrected dependent's old title is taken for as long as the former partn
 
     expect try_decide(wife.file, sam, `{"owners":"second"}`).status() == 204
       and bo.titles() == "Kim, Sam"
-    expect try_correct_for_both(wife.file, sam, "Samuel").status() == 204
+    expect try_correct(wife.file, sam, "Samuel", for_both: true).status() == 204
     correct(bo.file, kim, "Sam")
     expect bo.titles() == "Sam, Samuel"
   })
