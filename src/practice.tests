@@ -152,6 +152,10 @@ pub fn try_correct(file: Str, id: Str, title: Str, for_both: Bool? = none) -> Re
   preparer().put("{file}/items/{id}/title", body.finish())
 }
 
+pub fn correct(file: Str, id: Str, title: Str) {
+  expect try_correct(file, id, title).status() == 204
+}
+
 // Returns the joint file's path, Ann and Bo.
 pub fn former_couple() -> (Text, Person, Person) {
   (wife, husband) = couple()

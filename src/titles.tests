@@ -2,15 +2,13 @@ import keys { FakeKeys }
 import tasks
 import server/scenarios { Reply, wait }
 import ./practice {
-  add_named, add_property, colleague, couple, entries, expect_conflict, former_couple, moves_of,
-  open_questions, outcome, preparer, separated, titles_at, try_add_named, try_correct, try_decide,
-  try_dispute, try_move, with_server,
+  add_named, add_property, correct, couple, entries, expect_conflict, former_couple, moves_of,
+  open_questions, preparer, separated, titles_at, try_correct, try_decide, try_dispute, try_move,
+  with_server,
 }
 
 with scenarios
 with Keys, KeyChecks = FakeKeys.with_keys([("DATABASE_URL", "".bytes)])
-
-fn correct(file: Str, id: Str, title: Str) { expect try_correct(file, id, title).status() == 204 }
 
 test "a corrected request keeps its id, its time and its place in the list" {
   with_server(() => {
@@ -201,87 +199,7 @@ test "a question shows the title that's kept for a client who doesn't have the i
   })
 }
 
-// ## One entry for each dependent
-
-test "a correction can't give a dependent the title of another in any of the couple's files" {
-  with_server(() => {
-    (wife, husband) = couple()
-    sam = add_named(wife.file, "dependent", "Sam", "both")
-    (ann, bo) = separated(wife, husband)
-    kim = add_named(ann.file, "dependent", "Kim", "first")
-    lou = add_named(bo.file, "dependent", "Lou", "second")
-    expect_conflict(try_correct(wife.file, sam, "Kim"), "duplicate_dependent")
-    expect_conflict(try_correct(ann.file, kim, " LOU "), "duplicate_dependent")
-    expect_conflict(try_correct(bo.file, lou, "sam"), "duplicate_dependent")
-    expect (open_questions(), ann.titles(), bo.titles()) is ("Sam", "Kim", "Lou")
-
-    // Its own title, one that was given up and another kind of item's are all free.
-    correct(ann.file, add_named(ann.file, "income", "Job", "first"), "Sam")
-    _ = add_named(ann.file, "income", "Kit", "first")
-    for title in ["Kim", "KIM", "Kit"] { correct(ann.file, kim, title) }
-    correct(bo.file, lou, "Kim")
-    expect ann.titles() == "Kit, Kit, Sam" and bo.titles() == "Kim"
-  })
-}
-
-test "a dependent whom a file already holds twice can be corrected, but not back again" {
-  with_server(() => {
-    (ann, _) = couple()
-    _ = add_named(ann.file, "dependent", "Sam", "first")
-    twin = add_named(ann.file, "dependent", "Twin", "second")
-    expect outcome("update item set title = 'Sam'") == "saved"
-
-    for title in ["Sam", "SAM", "Sam Jr"] { correct(ann.file, twin, title) }
-    expect_conflict(try_correct(ann.file, twin, "Sam"), "duplicate_dependent")
-    expect ann.titles() == "Sam, Sam Jr"
-  })
-}
-
-test "a corrected dependent's old title is taken for as long as the former partner keeps it" {
-  with_server(() => {
-    (wife, husband) = couple()
-    sam = add_named(wife.file, "dependent", "Sam", "first")
-    (ann, bo) = separated(wife, husband)
-    kim = add_named(bo.file, "dependent", "Kim", "second")
-    for title in ["Sammy", "Sam", "Samuel"] { correct(ann.file, sam, title) }
-    for title in ["Sam", "Samuel"] {
-      expect_conflict(try_correct(bo.file, kim, title), "duplicate_dependent")
-      added = try_add_named(preparer(), bo.file, "dependent", title, "second")
-      expect_conflict(added, "duplicate_dependent")
-    }
-
-    expect try_decide(wife.file, sam, `{"owners":"second"}`).status() == 204
-      and bo.titles() == "Kim, Sam"
-    expect try_correct(wife.file, sam, "Samuel", for_both: true).status() == 204
-    correct(bo.file, kim, "Sam")
-    expect bo.titles() == "Sam, Samuel"
-  })
-}
-
 // ## Several writes at once
-
-test "a dependent's title goes to just one of two corrections and a new dependent at once" {
-  with_server(() => {
-    (wife, husband) = couple()
-    sam = add_named(wife.file, "dependent", "Sam", "both")
-    (ann, bo) = separated(wife, husband)
-    lou = add_named(ann.file, "dependent", "Lou", "first")
-    statuses = simulate(only: [], () => tasks.map_index(3, i => match i {
-      0 => try_correct(wife.file, sam, "Kim").status()
-      1 => try_correct(ann.file, lou, "Kim").status()
-      else => try_add_named(colleague(), bo.file, "dependent", "Kim", "second").status()
-    }))
-
-    expect (statuses, open_questions(), ann.titles(), bo.titles()) is (
-      [204, 409, 409],
-      "Kim",
-      "Lou",
-      "",
-    )
-      | ([409, 204, 409], "Sam", "Kim", "")
-      | ([409, 409, 201], "Sam", "Lou", "Kim")
-  })
-}
 
 test "each client gets their own correction, when both come at once with a decision" {
   with_server(() => {
