@@ -2,7 +2,7 @@ import json
 import keys { FakeKeys }
 import tasks
 import server/scenarios
-import ./practice { Person, couple, preparer, separated, with_server }
+import ./practice { Person, couple, id_of, preparer, separated, with_server }
 
 with scenarios
 with Keys, KeyChecks = FakeKeys.with_keys([("DATABASE_URL", "".bytes)])
@@ -84,6 +84,20 @@ test "a detail that's left out stays as it was, and null removes one" {
     for body in [`{"name":null}`, `{"name":"  ","email":null}`, `{"emial":null}`, "null", "[]"] {
       expect ann.is_given(body) == 400 and ann.sends(body) == 400 and ann.details() == moved
     }
+  })
+}
+
+test "a name has up to 200 characters and an address up to 500, and only a client has either" {
+  with_server(() => {
+    (ann, _) = couple()
+    longest = json.object().put("name", "é".repeat(200)).put("address", "é".repeat(500)).finish()
+    expect ann.is_given(longest) == 204
+    for (field, size) in [("name", 201), ("address", 501)] {
+      expect ann.is_given(json.object().put(field, "é".repeat(size)).finish()) == 400
+    }
+
+    expect ann.details() == longest
+    expect preparer().put("/clients/{id_of(ann.file)}/details", `{"name":"Cy"}`).status() == 404
   })
 }
 

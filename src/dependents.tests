@@ -36,6 +36,15 @@ test "a dependent's title is taken only for that couple's dependents" {
   })
 }
 
+test "the case of a dependent's title follows Unicode's default rules" {
+  with_server(() => {
+    (ann, _) = couple()
+    expect try_dependent(ann.file, "Strauß").status() == 201
+    expect_duplicate(try_dependent(ann.file, "STRAUSS"))
+    for title in ["Aslı", "ASLI"] { expect try_dependent(ann.file, title).status() == 201 }
+  })
+}
+
 test "a dependent's title stays taken in both own files, before and after a decision" {
   with_server(() => {
     (wife, husband) = couple()

@@ -1,5 +1,5 @@
 import keys { FakeKeys }
-import server/scenarios
+import server/scenarios { wait }
 import ./practice {
   add_named, add_property, couple, expect_conflict, id_of, open_questions, preparer, separated,
   titles_at, try_add_named, try_decide, try_dispute, try_separate, try_set_closed, with_server,
@@ -136,6 +136,32 @@ test "a decision before the separation leaves nothing to ask, and questions can 
     expect try_separate(other.file).int_at("questions") == 1
     expect titles_at(preparer(), "/questions?file_id={id_of(ann.file)}") == ""
     expect titles_at(preparer(), "/questions?file_id={id_of(other.file)}") == "Rent"
+  })
+}
+
+test "a couple's questions are listed by the joint file's id, and not by an own file's" {
+  with_server(() => {
+    (wife, husband) = couple()
+    _ = add_named(wife.file, "dependent", "Sam", "both")
+    wait(1m)
+    _ = preparer().post("{wife.file}/items", `{"kind":"income","title":"Rent"}`)
+    (ann, _) = separated(wife, husband)
+    hers = preparer().get("/questions?file_id={id_of(ann.file)}")
+    expect hers.status() == 200 and hers.int_at("items.size") == 0
+
+    joint_id = preparer().get(ann.file).text_at("joint_id")
+    expect joint_id == id_of(wife.file)
+    one = preparer().get("/questions?file_id={joint_id}&limit=1")
+    two = preparer().get("/questions?file_id={joint_id}&limit=1&after={one.text_at("next")}")
+    for (page, title, question) in [
+      (one, "Sam", "claimed_by_both"),
+      (two, "Rent", "no_named_owner"),
+    ] {
+      expect page.int_at("items.size") == 1 and page.text_at("items.0.title") == title
+      expect page.text_at("items.0.question") == question
+    }
+
+    expect not two.body.contains(`"next"`)
   })
 }
 

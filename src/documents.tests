@@ -111,6 +111,21 @@ test "a form, a compressed file or a part of one isn't saved, and closes no requ
   })
 }
 
+test "an upload is refused for its names, then its caller, then its headers and then its size" {
+  with_server(() => {
+    (ann, _) = couple()
+    form = ann.browser.with_header("content-type", "multipart/form-data; boundary=x")
+    path = "{ann.file}/documents?title=Scan"
+    unknown = form.post("{path}&is_joint_return=true&owner=first&x=1", w2, :text)
+    expect unknown.status() == 400 and unknown.text_at("code") == "unknown_name"
+    expect unknown.text_at("field") == "owner"
+    expect form.post("{path}&is_joint_return=true", w2, :text).status() == 403
+    expect form.post(path, "", :text).status() == 415
+    expect ann.browser.post(path, "", :text).status() == 400
+    expect ann.titles() == ""
+  })
+}
+
 // What a header says about a body, with the status that it earns if that isn't the file itself.
 table Said        | refusal: Int? | line: Str {
   pdf             | none          | "Content-Type: application/pdf"

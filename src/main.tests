@@ -33,6 +33,23 @@ test "only a preparer hands out tokens, and a new token ends the last one" {
   })
 }
 
+test "a key stops a second upload but not a second token, and ends with its client's token" {
+  with_server(() => {
+    (ann, _) = couple()
+    retrying = Person { ..ann, browser: ann.browser.with_header("idempotency-key", "k") }
+    id = retrying.upload("Scan")
+    expect retrying.upload("Scan") == id and ann.titles() == "Scan"
+
+    pat = preparer().with_header("idempotency-key", "t")
+    tokens = List.filled_by(2, _ => pat.post("/clients/{ann.id}/token", "").text_at("token"))
+    expect tokens[0] != tokens[1] and with_token("ann", tokens[0]).get("/me").status() == 401
+
+    browser = with_token("ann", tokens[1]).with_header("idempotency-key", "k")
+    again = Person { ..ann, browser }
+    expect again.upload("Scan") != id and again.titles() == "Scan, Scan"
+  })
+}
+
 test "a client can't store idempotency keys without end" {
   with_setting("CLIENT_WRITES_PER_DAY=3", () => {
     (_, bo) = couple()
