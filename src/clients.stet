@@ -8,9 +8,8 @@ import server/db { Page, Tx }
 import server/http
 import server/verbs { Verbs }
 import ./access { Client, Clients, Preparer }
-import ./items { Paging }
 import ./ownership { Side }
-import ./query { NoQuery, OnlyNames }
+import ./query { NoQuery, OnlyNames, Paging }
 
 pub fn add_routes(edit router: http.Router<Text>) {
   router.query("GET /me", show_me)

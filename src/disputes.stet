@@ -8,11 +8,11 @@ import server/db { Page, Tx }
 import server/http
 import server/verbs { Verbs }
 import ./access { InFile, Preparer, PreparerInFile }
-import ./items { Paging }
+import ./items
 import ./ownership { Owners, Shares }
-import ./query { NoQuery, OnlyNames }
-import ./separation { Facts }
-import ./sorting { Kind, Question }
+import ./query { NoQuery, OnlyNames, Paging }
+import ./separation
+import ./sorting { Facts, Kind, Question }
 import ./titles
 
 pub fn add_routes(edit router: http.Router<Text>) {

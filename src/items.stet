@@ -5,12 +5,11 @@ import unicode
 import uuid { Uuid }
 import server/db { Page, Tx }
 import server/http { Created }
-import server/owned
 import server/row
 import server/verbs { Verbs }
 import ./access { Filed, InFile, PreparerInFile }
 import ./ownership { Owners, Percent, Shares, Side }
-import ./query { NoQuery, OnlyNames }
+import ./query { NoQuery, OnlyNames, Paging }
 import ./sorting { Kind }
 import ./stage { Stage }
 import ./titles { Titles }
@@ -21,9 +20,6 @@ pub fn add_routes(edit router: http.Router<Text>) {
 }
 
 pub type Title = Text where not it.is_blank() and it.char_count() <= 200
-
-// Reads a list's `after` and `limit` from the query string.
-pub type Paging = owned.Wanted<200>
 
 // ## Adding
 

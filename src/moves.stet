@@ -8,9 +8,9 @@ import server/http
 import server/verbs { Verbs }
 import ./access { Filed, InFile, Preparer, PreparerInBoth }
 import ./documents
-import ./items { Paging }
+import ./items
 import ./ownership { Side }
-import ./query { NoQuery, OnlyNames }
+import ./query { NoQuery, OnlyNames, Paging }
 import ./requests
 import ./sorting { Kind }
 

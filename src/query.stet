@@ -1,8 +1,13 @@
-// Refusing a query name that a route doesn't take, which the library would skip.
+// What several routes read from a query string, and refusing any name that a route doesn't take,
+// which the library would skip.
 import error
 import format
 import url
 import server/http
+import server/owned
+
+// Reads a list's `after` and `limit` from the query string.
+pub type Paging = owned.Wanted<200>
 
 pub data Empty {}
 pub Empty is http.Query

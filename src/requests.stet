@@ -8,10 +8,8 @@ import server/http
 import server/row
 import server/verbs { Verbs }
 import ./access { Client, Filed, InFile, PreparerInFile }
-import ./items { Paging }
-import ./query { NoQuery, OnlyNames }
-import ./separation { Facts }
-import ./sorting
+import ./query { NoQuery, OnlyNames, Paging }
+import ./sorting { Facts }
 
 pub fn add_routes(edit router: http.Router<Text>) {
   router.query("GET /me/owed", list_owed)

@@ -8,9 +8,9 @@ import server/http { Created }
 import server/row
 import server/verbs { Verbs }
 import ./access { Preparer, PreparerInFile }
-import ./ownership { Owners, Side, includes }
+import ./ownership { Side, includes }
 import ./query { NoQuery }
-import ./sorting { Kind, Placement, Question }
+import ./sorting { Facts, Placement, Question }
 
 pub fn add_routes(edit router: http.Router<Text>) {
   router.with(http.Options { cpu: 2s }, group => {
@@ -19,10 +19,6 @@ pub fn add_routes(edit router: http.Router<Text>) {
 }
 
 data Separated is Json { first_file_id: Uuid, second_file_id: Uuid, questions: Int }
-
-// What decides where an item goes.
-pub data Facts { id: Uuid, kind: Kind, owners: Owners, is_disputed: Bool }
-pub Facts is Row
 
 // The joint file stays as the practice's record, with its closed requests. No client can reach it.
 fn separate(preparer: PreparerInFile, edit tx: Tx, _: NoQuery) -> Created<Separated> {
@@ -69,8 +65,6 @@ spec fn is_owed_by(item: Facts, side: Side) -> Bool {
 
 // The claims below use this to carry what's proved of `place` over to the ids that are saved.
 spec fn placed(item: Facts) -> Placement { sorting.place(item.kind, item.owners, item.is_disputed) }
-
-fn Facts.placement(self) -> Placement { sorting.place(@kind, @owners, @is_disputed) }
 
 fn ids_to_file(items: [Facts], side: Side) -> List<Uuid> {
   claim every item in items {

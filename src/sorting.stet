@@ -1,6 +1,7 @@
 // Where each item of a joint file goes when the couple separates.
 import json { Json }
 import sql { Row }
+import uuid { Uuid }
 import ./ownership { Owners, Shares, includes }
 
 pub type Kind = income | property | dependent | document | joint_return | request
@@ -11,6 +12,10 @@ pub Kind is Row
 pub type Question = disputed | no_named_owner | claimed_by_both
 pub Question is Json
 pub Question is Row
+
+// What decides where an item goes.
+pub data Facts { id: Uuid, kind: Kind, owners: Owners, is_disputed: Bool }
+pub Facts is Row
 
 // `holders` are the clients whose own files get the item.
 pub data Placement { holders: Owners, question: Question? }
@@ -67,6 +72,8 @@ pub fn place(kind: Kind, owners: Owners, is_disputed: Bool) -> Placement {
   question = question_about(kind, owners, is_disputed)
   Placement { holders: holders_of(kind, owners, question is not none), question }
 }
+
+pub fn Facts.placement(self) -> Placement { place(@kind, @owners, @is_disputed) }
 
 // The shares in the two new files, with the part that others own, are the whole property.
 pub proof fn property_stays_whole(shares: Shares, owners: Owners, is_disputed: Bool) {
