@@ -6,11 +6,12 @@ import server/http { Created }
 import server/row
 import server/verbs { Verbs }
 import ./access { InFile }
-import ./items { Added, Title }
+import ./items { Added }
 import ./ownership { Owners }
 import ./query { NoQuery, OnlyNames }
 import ./requests
 import ./sorting { Kind }
+import ./titles { Title }
 
 const max_document_bytes = 20 << 20
 const max_bytes_per_file = 1 << 30

@@ -1,25 +1,26 @@
 // The routes that add a file's items and list them.
 import error
 import json { Json }
-import unicode
 import uuid { Uuid }
 import server/db { Page, Tx }
 import server/http { Created }
 import server/row
 import server/verbs { Verbs }
 import ./access { Filed, InFile, PreparerInFile }
+import ./dependents
 import ./ownership { Owners, Percent, Shares, Side }
 import ./query { NoQuery, OnlyNames, Paging }
 import ./sorting { Kind }
 import ./stage { Stage }
-import ./titles { Titles }
+import ./titles { Title }
 
 pub fn add_routes(edit router: http.Router<Text>) {
-  router.with(comparing_titles, group => group.change("POST /files/:file/items", add_item))
+  router.with(dependents.comparing_titles, group => {
+    group.change("POST /files/:file/items", add_item)
+  })
+
   router.query("GET /files/:file/items", list_items)
 }
-
-pub type Title = Text where not it.is_blank() and it.char_count() <= 200
 
 // ## Adding
 
@@ -63,7 +64,9 @@ pub fn add(
 
   owners = file.stage.owners_of_new_item(named)
   check_room(edit tx, file)
-  if kind == :dependent { check_no_duplicate(edit tx, file.as_preparer(), title) }
+  if kind == :dependent {
+    dependents.check_no_duplicate(edit tx, file.as_preparer(), title)
+  }
 
   id = row.required(tx.execute_one<Uuid>("""
     insert into {file.items_added()}
@@ -81,41 +84,6 @@ pub fn check_room(edit tx: Tx, file: InFile) {
   count = row.required(tx.one<Int>("select count(*) from {file.items_added()}"))
   if count >= max_items_per_file { fail error.conflict("this file has too many items") }
 }
-
-// A page of dependents who each have two long titles can take more than the usual CPU time.
-pub const comparing_titles = http.Options { cpu: 2s }
-
-// Fails if the couple has a dependent of that title, apart from `corrected`. This isn't left to a
-// unique index, since older files may hold duplicates, and what Postgres knows of accented letters
-// depends on its locale.
-pub fn check_no_duplicate(
-  edit tx: Tx,
-  preparer: PreparerInFile,
-  title: Str,
-  corrected: Uuid? = none,
-) {
-  key = title_key(title)
-  dependents = preparer.lock_dependents(edit tx)
-
-  // Comparing three full files' titles at one go would hold up other requests for seconds.
-  var wanted = db.PageRequest { limit: 1000 }
-  loop {
-    page = tx.page<Titles>(dependents, "id", wanted)
-    taken = page.items.filter(other => some(other.id) != corrected).flat_map(other => other.all())
-    if taken.any(other => title_key(other) == key) {
-      fail error.conflict(
-        "this couple already has that dependent, so use a different title for a different person",
-        code: "duplicate_dependent",
-      )
-    }
-
-    if page.next is none { return }
-    wanted.after = page.next
-  }
-}
-
-// Titles that differ only in case or spacing have the same key.
-pub fn title_key(title: Str) -> Text { unicode.name_key(unicode.words(title).join(" ")) }
 
 // ## Listing
 

@@ -8,6 +8,7 @@ import server/db { Db }
 import server/http
 import ./access { ClientLimits, Role }
 import ./clients
+import ./corrections
 import ./database
 import ./disputes
 import ./documents
@@ -17,7 +18,6 @@ import ./moves
 import ./query
 import ./requests
 import ./separation
-import ./titles
 
 // No route writes to the database until it has found that it takes each name in the query.
 claim before db.Db.write() inside http.run_route { query.check_names returned _ }
@@ -31,7 +31,7 @@ fn add_routes(edit router: http.Router<Text>) {
   separation.add_routes(edit router)
   disputes.add_routes(edit router)
   moves.add_routes(edit router)
-  titles.add_routes(edit router)
+  corrections.add_routes(edit router)
   router.health("/healthz", () => true)
 }
 

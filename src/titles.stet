@@ -1,23 +1,11 @@
-// Correcting an item's title.
+// An item's titles: which one each file shows, and what a correction does to them.
 import error
-import json { Json }
 import sql { Row }
 import uuid { Uuid }
-import server/db { Tx }
-import server/http
-import server/row
-import server/verbs { Verbs }
-import ./access { Filed, InFile, PreparerWithJoint }
-import ./items { Title }
 import ./ownership { Side }
-import ./query { NoQuery }
 import ./stage { Stage }
 
-pub fn add_routes(edit router: http.Router<Text>) {
-  router.with(items.comparing_titles, group => {
-    group.change("PUT /files/:file/items/:id/title", correct_title)
-  })
-}
+pub type Title = Text where not it.is_blank() and it.char_count() <= 200
 
 // `title` is the latest. If that was given in one client's own file, to an item from the joint
 // file, the other client's field has the title that they keep.
@@ -46,25 +34,32 @@ pub fn if_different(title: Str, first_title: Text?, second_title: Text?) -> (Tex
   if first == second { (none, none) } else { (first, second) }
 }
 
-// The former partner's title is kept even if they don't have the item, since a decision may yet
-// give it to them.
-fn Titles.corrected_in(self, file: InFile, title: Str, for_both: Bool) -> Titles {
+// `given_in` and `stage` are those of the file in which the title is corrected. The former
+// partner's title is kept even if they don't have the item, since a decision may yet give it to
+// them.
+pub fn Titles.corrected_in(
+  self,
+  given_in: Uuid,
+  stage: Stage,
+  title: Str,
+  for_both: Bool,
+) -> Titles {
   spec differ = shown(self, :own(:first)) != shown(self, :own(:second))
-  spec is_for_one = file.stage is :own(_) and @file_id != file.id
+  spec is_for_one = stage is :own(_) and @file_id != given_in
 
   claim fails == (differ and not for_both and not is_for_one)
   claim if succeeds { result.id == @id and result.file_id == @file_id }
   claim if succeeds {
-    shown(result, file.stage) == title and shown(result, :separated) == title
+    shown(result, stage) == title and shown(result, :separated) == title
   }
 
-  claim if succeeds and @file_id == file.id {
-    every stage: Stage { shown(result, stage) == title }
+  claim if succeeds and @file_id == given_in {
+    every other: Stage { shown(result, other) == title }
   }
 
   // A former partner is shown nothing new of an item from the joint file.
   claim every partner: Side {
-    if succeeds and @file_id != file.id and file.stage is :own(side) and side != partner {
+    if succeeds and @file_id != given_in and stage is :own(side) and side != partner {
       shown(result, :own(partner)) == shown(self, :own(partner))
     }
   }
@@ -75,7 +70,7 @@ fn Titles.corrected_in(self, file: InFile, title: Str, for_both: Bool) -> Titles
   }
 
   var corrected = Titles { ..self, title, first_title: none, second_title: none }
-  if file.stage is :own(side) and @file_id != file.id {
+  if stage is :own(side) and @file_id != given_in {
     match side {
       :first => corrected.second_title = @second_title else @title
       :second => corrected.first_title = @first_title else @title
@@ -88,25 +83,4 @@ fn Titles.corrected_in(self, file: InFile, title: Str, for_both: Bool) -> Titles
   }
 
   corrected
-}
-
-data Correction is Json { title: Title, for_both: Bool = false }
-
-fn correct_title(
-  caller: PreparerWithJoint,
-  edit tx: Tx,
-  id: Uuid,
-  _: NoQuery,
-  correction: Correction,
-) {
-  (file, title) = (caller.preparer.file, correction.title)
-  item = error.found(tx.find<Filed>(file.items(), id))
-
-  // A file may already hold duplicates, and respelling one doesn't make another.
-  if item.kind == :dependent and items.title_key(title) != items.title_key(item.title) {
-    items.check_no_duplicate(edit tx, caller.preparer, title, corrected: id)
-  }
-
-  saved = row.required(tx.find<Titles>(caller.items_to_correct(), id))
-  tx.save(caller.items_to_correct(), saved, saved.corrected_in(file, title, correction.for_both))
 }
