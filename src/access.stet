@@ -15,6 +15,7 @@ import server/verbs
 import ./ownership { Owners, Shares, Side }
 import ./sorting { Kind }
 import ./stage { Stage }
+import ./titles { KeptTitles }
 
 // ## Callers
 
@@ -257,14 +258,13 @@ pub fn InFile.filings(self) -> sql.Writable<Filings, sql.Everyone> {
   Filings.rows().restrict_to("file_id = {@id}")
 }
 
-// An item, with one file's record of whether it's been answered. In a joint file, `first_title` and
-// `second_title` are as in `titles.Titles`. In a client's own file they're none.
+// An item as one file has it, with that file's title for it and its record of any answer. `kept` is
+// only read for a joint file, so nothing here tells a client of their former partner's title.
 pub data Filed {
   id: Uuid,
   kind: Kind,
   title: Text,
-  first_title: Text?,
-  second_title: Text?,
+  kept: KeptTitles,
   created_at: Moment,
   owners: Owners,
   shares: Shares,
@@ -275,12 +275,12 @@ pub data Filed {
 
 pub Filed is Row
 
-type ShownTitles {}
+type TitleColumns {}
 
 // All that the file has, wherever it was added. Don't join this to the filings again. Until
 // Postgres has statistics on a new file, that can take time in the square of the file's size.
 pub fn InFile.items(self) -> sql.Rows<Filed> {
-  titles: sql.Fragment<ShownTitles> = match @stage {
+  titles: sql.Fragment<TitleColumns> = match @stage {
     :own(:first) =>
       "coalesce(item.first_title, item.title) as title, null as first_title, null as second_title"
     :own(:second) =>

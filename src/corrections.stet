@@ -9,7 +9,7 @@ import server/verbs { Verbs }
 import ./access { Filed, PreparerWithJoint }
 import ./dependents
 import ./query { NoQuery }
-import ./titles { Title, Titles }
+import ./titles { SavedTitles, Title }
 
 pub fn add_routes(edit router: http.Router<Text>) {
   router.with(dependents.comparing_titles, group => {
@@ -34,7 +34,7 @@ fn correct_title(
     dependents.check_no_duplicate(edit tx, caller.preparer, title, corrected: id)
   }
 
-  saved = row.required(tx.find<Titles>(caller.items_to_correct(), id))
+  saved = row.required(tx.find<SavedTitles>(caller.items_to_correct(), id))
   corrected = saved.corrected_in(file.id, file.stage, title, correction.for_both)
   tx.save(caller.items_to_correct(), saved, corrected)
 }

@@ -5,7 +5,7 @@ import uuid { Uuid }
 import server/db { Tx }
 import server/http
 import ./access { PreparerInFile }
-import ./titles { Titles }
+import ./titles { SavedTitles }
 
 // A page of dependents who each have two long titles can take more than the usual CPU time.
 pub const comparing_titles = http.Options { cpu: 2s }
@@ -25,7 +25,7 @@ pub fn check_no_duplicate(
   // Comparing three full files' titles at one go would hold up other requests for seconds.
   var wanted = db.PageRequest { limit: 1000 }
   loop {
-    page = tx.page<Titles>(dependents, "id", wanted)
+    page = tx.page<SavedTitles>(dependents, "id", wanted)
     taken = page.items.filter(other => some(other.id) != corrected).flat_map(other => other.all())
     if taken.any(other => title_key(other) == key) {
       fail error.conflict(

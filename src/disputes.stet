@@ -1,6 +1,7 @@
 // Disputes about a joint file's items, and the preparer's decisions. Both may come before or after
 // the separation.
 import error
+import format { Flat }
 import json { Json }
 import sql { Row }
 import uuid { Uuid }
@@ -13,7 +14,7 @@ import ./ownership { Owners, Shares }
 import ./query { NoQuery, OnlyNames, Paging }
 import ./separation
 import ./sorting { Facts, Kind, Question }
-import ./titles
+import ./titles { KeptTitles, ShownTitles }
 
 pub fn add_routes(edit router: http.Router<Text>) {
   router.change("POST /files/:file/items/:id/dispute", dispute)
@@ -107,22 +108,39 @@ fn decide(preparer: PreparerInFile, edit tx: Tx, id: Uuid, _: NoQuery, decision:
   }
 }
 
-// `id` is the item's, and `file_id` is the joint file's.
-data Asked is Json, Row {
+// An item that waits for a decision, as it's saved. `file_id` is the joint file's.
+data Waiting is Row {
   id: Uuid,
   file_id: Uuid,
   kind: Kind,
   title: Text,
-  first_title: Text?,
-  second_title: Text?,
+  kept: KeptTitles,
   created_at: Moment,
   owners: Owners,
   question: Question,
 }
 
-fn Asked.as_shown(self) -> Asked {
-  (first_title, second_title) = titles.if_different(@title, @first_title, @second_title)
-  Asked { ..self, first_title, second_title }
+// The same item, as the preparer is shown it.
+data Asked is Json {
+  id: Uuid,
+  file_id: Uuid,
+  kind: Kind,
+  titles: Flat<ShownTitles>,
+  created_at: Moment,
+  owners: Owners,
+  question: Question,
+}
+
+fn Waiting.as_asked(self) -> Asked {
+  Asked {
+    id: @id,
+    file_id: @file_id,
+    kind: @kind,
+    titles: Flat(titles.in_joint_file(@title, @kept)),
+    created_at: @created_at,
+    owners: @owners,
+    question: @question,
+  }
 }
 
 data Filter is http.Query { file_id: Uuid? = none }
@@ -134,9 +152,9 @@ fn list_questions(
   filter: Filter,
   paging: Paging,
 ) -> Page<Asked> {
-  var rows: sql.Rows<Asked> =
+  var rows: sql.Rows<Waiting> =
     "select * from {access.all_items(preparer)} where question is not null"
   if filter.file_id is some(file_id) { rows = rows.where("file_id = {file_id}") }
-  page = tx.page<Asked>(rows, "created_at, id", paging.page())
-  Page { items: page.items.map(asked => asked.as_shown()), next: page.next }
+  page = tx.page<Waiting>(rows, "created_at, id", paging.page())
+  Page { items: page.items.map(item => item.as_asked()), next: page.next }
 }

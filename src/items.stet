@@ -1,5 +1,6 @@
 // The routes that add a file's items and list them.
 import error
+import format { Flat }
 import json { Json }
 import uuid { Uuid }
 import server/db { Page, Tx }
@@ -12,7 +13,7 @@ import ./ownership { Owners, Percent, Shares, Side }
 import ./query { NoQuery, OnlyNames, Paging }
 import ./sorting { Kind }
 import ./stage { Stage }
-import ./titles { Title }
+import ./titles { KeptTitles, ShownTitles, Title }
 
 pub fn add_routes(edit router: http.Router<Text>) {
   router.with(dependents.comparing_titles, group => {
@@ -91,9 +92,7 @@ pub fn check_room(edit tx: Tx, file: InFile) {
 data Entry is Json {
   id: Uuid,
   kind: Kind,
-  title: Text,
-  first_title: Text? = none,
-  second_title: Text? = none,
+  titles: Flat<ShownTitles>,
   created_at: Moment,
   owners: Owners? = none,
   shares: Shares? = none,
@@ -107,16 +106,17 @@ data Entry is Json {
 // item.
 fn entry_for(item: Filed, stage: Stage) -> Entry {
   spec is_property = item.kind == :property
+  spec shown = result.titles.value
 
-  claim result.id == item.id and result.kind == item.kind and result.title == item.title
+  claim result.id == item.id and result.kind == item.kind and shown.title == item.title
   claim result.is_closed == if item.kind == :request { some(item.is_closed) } else { none }
   claim result.answer_id == item.answer_id
   claim if stage is :own(side) {
     result.owners is none
       and result.shares is none
       and result.is_disputed is none
-      and result.first_title is none
-      and result.second_title is none
+      and shown.first_title is none
+      and shown.second_title is none
       and result.share == if is_property { some(item.shares.of(side)) } else { none }
   } else {
     result.owners == some(item.owners)
@@ -127,7 +127,10 @@ fn entry_for(item: Filed, stage: Stage) -> Entry {
   var entry = Entry {
     id: item.id,
     kind: item.kind,
-    title: item.title,
+    titles: Flat(match stage {
+      :own(_) => titles.in_own_file(item.title)
+      :joint | :separated => titles.in_joint_file(item.title, item.kept)
+    }),
     created_at: item.created_at,
     is_closed: if item.kind == :request { item.is_closed } else { none },
     answer_id: item.answer_id,
@@ -136,8 +139,6 @@ fn entry_for(item: Filed, stage: Stage) -> Entry {
   match stage {
     :own(side) => if item.kind == :property { entry.share = item.shares.of(side) }
     :joint | :separated => {
-      (entry.first_title, entry.second_title) =
-        titles.if_different(item.title, item.first_title, item.second_title)
       entry.owners = item.owners
       entry.is_disputed = item.is_disputed
       if item.kind == :property { entry.shares = item.shares }
@@ -148,18 +149,19 @@ fn entry_for(item: Filed, stage: Stage) -> Entry {
 }
 
 // Nothing in a client's entry, including any field that's added later, depends on the item's
-// owners, on a dispute or on anyone else's share.
+// owners, on a dispute, on anyone else's share or on the titles that are kept.
 pub proof fn entry_tells_nothing_of_others(
   item: Filed,
   side: Side,
   owners: Owners,
   shares: Shares,
   is_disputed: Bool,
+  kept: KeptTitles,
 ) {
   require shares.of(side) == item.shares.of(side)
 
   claim identical(
-    entry_for(Filed { ..item, owners, shares, is_disputed }, :own(side)),
+    entry_for(Filed { ..item, owners, shares, is_disputed, kept }, :own(side)),
     entry_for(item, :own(side)),
   )
 }
