@@ -14,5 +14,5 @@ limits src/main.stet
 
   // Only a separation, a dispute, a decision, a move or a correction changes two files at once.
   only src/separation may use src/access.all_filings
-  only src/moves may use src/access.PreparerInBoth.items_to_move
-  only src/corrections may use src/access.PreparerWithJoint.items_to_correct
+  only src/moves may use src/access.PreparerInBothOwnFiles.items_to_move
+  only src/corrections may use src/access.PreparerInFileAndJoint.items_to_correct

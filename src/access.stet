@@ -74,6 +74,7 @@ pub InFile is verbs.Caller<Text> {
   }
 }
 
+// A preparer in any file. A write locks only that file.
 pub check PreparerInFile { pub readonly staff: Preparer, pub readonly file: InFile }
 
 pub PreparerInFile is verbs.Caller<Text> {
@@ -83,18 +84,31 @@ pub PreparerInFile is verbs.Caller<Text> {
   }
 }
 
-// A preparer, with the client's own file that's in the path, and then their former partner's.
-pub check PreparerInBoth {
+// A preparer in any file. A write locks that file and any joint file that it came from, so it may
+// change an item that came from there.
+pub check PreparerInFileAndJoint { pub readonly file: InFile }
+
+pub PreparerInFileAndJoint is verbs.Caller<Text> {
+  checks = ["preparer"]
+  fn admit(take by: Preparer, given: FilePath, edit tx: Tx) -> PreparerInFileAndJoint {
+    _ = lock_joint_file_of(edit tx, given.file)
+    PreparerInFileAndJoint { file: load_file(edit tx, given.file, by) }
+  }
+}
+
+// A preparer in a client's own file, `from`, and in their former partner's, `to`. A write locks all
+// three of the couple's files.
+pub check PreparerInBothOwnFiles {
   pub readonly staff: Preparer,
   pub readonly joint_id: Uuid,
   pub readonly from: InFile,
   pub readonly to: InFile,
 }
 
-pub PreparerInBoth is verbs.Caller<Text> {
+pub PreparerInBothOwnFiles is verbs.Caller<Text> {
   checks = ["preparer"]
-  fn admit(take by: Preparer, given: FilePath, edit tx: Tx) -> PreparerInBoth {
-    joint_id = error.found(tx.find<FileRow>(Files.rows(), given.file)).joint_id
+  fn admit(take by: Preparer, given: FilePath, edit tx: Tx) -> PreparerInBothOwnFiles {
+    joint_id = lock_joint_file_of(edit tx, given.file)
       else fail error.conflict("this isn't a client's own file", code: "not_own")
 
     other_id = row.required(
@@ -103,30 +117,12 @@ pub PreparerInBoth is verbs.Caller<Text> {
       )
     )
 
-    // Whoever locks both own files has the joint file's lock first, so they can't deadlock.
-    _ = load_file(edit tx, joint_id, by)
-    PreparerInBoth {
+    PreparerInBothOwnFiles {
       staff: by,
       joint_id,
       from: load_file(edit tx, given.file, by),
       to: load_file(edit tx, other_id, by),
     }
-  }
-}
-
-// A preparer in any file, whose write locks the joint file first. So it may change an item that
-// came from there.
-pub check PreparerWithJoint { pub readonly preparer: PreparerInFile }
-
-pub PreparerWithJoint is verbs.Caller<Text> {
-  checks = ["preparer"]
-  fn admit(take by: Preparer, given: FilePath, edit tx: Tx) -> PreparerWithJoint {
-    if error.found(tx.find<FileRow>(Files.rows(), given.file)).joint_id is some(joint_id) {
-      _ = load_file(edit tx, joint_id, by)
-    }
-
-    file = load_file(edit tx, given.file, by)
-    PreparerWithJoint { preparer: PreparerInFile { staff: by, file } }
   }
 }
 

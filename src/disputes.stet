@@ -28,7 +28,7 @@ fn disputable_item(edit tx: Tx, file: InFile, id: Uuid) -> Facts {
     fail error.conflict("this isn't a joint file", code: "not_joint")
   }
 
-  item = error.found(tx.find<Facts>(file.items_added(), id))
+  item = error.found(tx.find<Facts>(file.stored_items(), id))
   if item.kind == :joint_return {
     fail error.conflict("a joint return always goes to both clients", code: "joint_return")
   }
@@ -43,7 +43,7 @@ fn disputable_item(edit tx: Tx, file: InFile, id: Uuid) -> Facts {
 // A client can only reach the joint file until it's separated. After that, they tell the preparer.
 fn dispute(file: InFile, edit tx: Tx, id: Uuid, _: NoQuery) {
   item = disputable_item(edit tx, file, id)
-  tx.must_change("update {file.items_added()} set is_disputed = true where id = {id}")
+  tx.must_change("update {file.stored_items()} set is_disputed = true where id = {id}")
   if file.stage == :separated {
     separation.sort_items(edit tx, file.as_preparer(), [Facts { ..item, is_disputed: true }])
   }
@@ -97,7 +97,7 @@ fn decide(preparer: PreparerInFile, edit tx: Tx, id: Uuid, _: NoQuery, decision:
   owners = decision.owners_for(item.kind)
   shares = decision.shares else Shares {}
   tx.must_change("""
-    update {file.items_added()}
+    update {file.stored_items()}
     set owners = {owners}, is_disputed = false, question = null,
       first_share = {shares.first}, second_share = {shares.second}, others_share = {shares.others}
     where id = {id}

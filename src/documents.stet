@@ -53,7 +53,7 @@ fn upload(
   }
 
   id = items.add(edit tx, file, kind, label.title, owners)
-  tx.execute("insert into {file.contents_added()} (item_id, bytes) values ({id}, {body.bytes})")
+  tx.execute("insert into {file.stored_contents()} (item_id, bytes) values ({id}, {body.bytes})")
   if label.answers is some(request_id) { requests.answer(edit tx, file, request_id, id) }
   Created(Added { id })
 }
@@ -87,7 +87,7 @@ fn header_lines(request: http.Request, name: Str) -> List<Text> {
 // Fails unless the file can take that many more bytes.
 pub fn check_room(edit tx: Tx, file: InFile, size: Int) {
   used = row.required(
-    tx.one<Int>("select coalesce(sum(octet_length(bytes)), 0) from {file.contents_added()}")
+    tx.one<Int>("select coalesce(sum(octet_length(bytes)), 0) from {file.stored_contents()}")
   )
   if used > max_bytes_per_file - size { fail error.conflict("this file is full") }
 }

@@ -70,7 +70,7 @@ pub fn add(
   }
 
   id = row.required(tx.execute_one<Uuid>("""
-    insert into {file.items_added()}
+    insert into {file.stored_items()}
       (file_id, kind, title, owners, first_share, second_share, others_share, is_from_preparer)
     values ({file.id}, {kind}, {title}, {owners}, {shares.first}, {shares.second}, {shares.others},
       {file.is_preparer()})
@@ -82,7 +82,7 @@ pub fn add(
 
 // Fails unless the file can take one more item.
 pub fn check_room(edit tx: Tx, file: InFile) {
-  count = row.required(tx.one<Int>("select count(*) from {file.items_added()}"))
+  count = row.required(tx.one<Int>("select count(*) from {file.stored_items()}"))
   if count >= max_items_per_file { fail error.conflict("this file has too many items") }
 }
 

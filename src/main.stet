@@ -51,8 +51,9 @@ fn main() {
   // Check the settings first, since a migration can't be undone.
   http_config.validate(host)
 
-  // Each write locks its file in access.stet, across all copies of the server. Serializable
-  // transactions wouldn't do, since a long separation would keep losing to short writes.
+  // Each write locks its file in access/locking.stet, across all copies of the server.
+  // Serializable transactions wouldn't do, since a long separation would keep losing to short
+  // writes.
   var opened = db.open_from_settings(db.all_read_committed())
 
   // The database may still have a transaction start again, as after a deadlock.

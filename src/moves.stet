@@ -6,7 +6,7 @@ import uuid { Uuid }
 import server/db { Page, Tx }
 import server/http
 import server/verbs { Verbs }
-import ./access { Filed, InFile, Preparer, PreparerInBoth }
+import ./access { Filed, InFile, Preparer, PreparerInBothOwnFiles }
 import ./documents
 import ./items
 import ./ownership { Side }
@@ -25,7 +25,7 @@ pub fn add_routes(edit router: http.Router<Text>) {
 type Origin = joint_file | preparer | client_or_unknown
 
 fn origin_of(edit tx: Tx, file: InFile, id: Uuid) -> Origin {
-  match tx.one<Bool>("select is_from_preparer from {file.items_added()} where id = {id}") {
+  match tx.one<Bool>("select is_from_preparer from {file.stored_items()} where id = {id}") {
     none => :joint_file
     some(true) => :preparer
     some(false) => :client_or_unknown
@@ -56,7 +56,7 @@ fn check_may_move(item: Filed, origin: Origin) {
 // `answers` is a request in the new file, for the document to close.
 data Wanted is Json { answers: Uuid? = none }
 
-fn move_item(preparer: PreparerInBoth, edit tx: Tx, id: Uuid, _: NoQuery, wanted: Wanted) {
+fn move_item(preparer: PreparerInBothOwnFiles, edit tx: Tx, id: Uuid, _: NoQuery, wanted: Wanted) {
   // The former partner is never handed a client's upload, or anything from the joint file.
   claim before hand_over(_, _, handed) {
     any origin_of(_, file, item_id) returned origin {
@@ -86,7 +86,7 @@ fn move_item(preparer: PreparerInBoth, edit tx: Tx, id: Uuid, _: NoQuery, wanted
 }
 
 // Leaves the item's rows as if it had been added to the other file.
-fn hand_over(edit tx: Tx, preparer: PreparerInBoth, item: Filed) {
+fn hand_over(edit tx: Tx, preparer: PreparerInBothOwnFiles, item: Filed) {
   (from, to) = (preparer.from, preparer.to)
   (owners, shares) = (to.stage.owners_of_new_item(:nobody), item.shares.swapped())
   tx.must_change("delete from {from.filings()} where item_id = {item.id}")
@@ -102,7 +102,7 @@ fn hand_over(edit tx: Tx, preparer: PreparerInBoth, item: Filed) {
 // ## The record
 
 // now() would be when the transaction began, which may be before a move that it then waited for.
-fn record_move(edit tx: Tx, preparer: PreparerInBoth, item: Filed) {
+fn record_move(edit tx: Tx, preparer: PreparerInBothOwnFiles, item: Filed) {
   :own(side) = preparer.to.stage else panic("a file that came from a joint file is a client's own")
   tx.execute("""
     insert into {access.all_moves(preparer.staff)}

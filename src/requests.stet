@@ -74,8 +74,8 @@ pub fn answer(edit tx: Tx, file: InFile, id: Uuid, document_id: Uuid) {
   }
 
   if file.stage == :joint {
-    paper = row.required(tx.find<Facts>(file.items_added(), document_id))
-    tx.save(file.items_added(), paper, as_answer(paper, request))
+    paper = row.required(tx.find<Facts>(file.stored_items(), document_id))
+    tx.save(file.stored_items(), paper, as_answer(paper, request))
   }
 
   tx.must_change(

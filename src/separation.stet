@@ -28,21 +28,22 @@ fn separate(preparer: PreparerInFile, edit tx: Tx, _: NoQuery) -> Created<Separa
   }
 
   tx.must_change("update {access.all_files(staff)} set separated_at = now() where id = {joint.id}")
-  first_file_id = move_to_own_file(edit tx, staff, joint.id, :first)
-  second_file_id = move_to_own_file(edit tx, staff, joint.id, :second)
+  first_file_id = open_own_file(edit tx, staff, joint.id, :first)
+  second_file_id = open_own_file(edit tx, staff, joint.id, :second)
 
   open_items =
     tx.all<Facts>("select id, kind, owners, is_disputed from {joint.items()} where not is_closed")
   sort_items(edit tx, preparer, open_items)
 
   questions = row.required(
-    tx.one<Int>("select count(*) from {joint.items_added()} where question is not null")
+    tx.one<Int>("select count(*) from {joint.stored_items()} where question is not null")
   )
   Created(Separated { first_file_id, second_file_id, questions })
 }
 
-// This also ends the client's token, since their former partner may know it.
-fn move_to_own_file(edit tx: Tx, staff: Preparer, joint_id: Uuid, side: Side) -> Uuid {
+// Puts the client in a new file, and returns its id. This also ends their token, since their former
+// partner may know it.
+fn open_own_file(edit tx: Tx, staff: Preparer, joint_id: Uuid, side: Side) -> Uuid {
   id = row.required(
     tx.execute_one<Uuid>(
       "insert into {access.all_files(staff)} (joint_id, side) values ({joint_id}, {side}) returning id"
@@ -155,6 +156,6 @@ pub fn sort_items(edit tx: Tx, preparer: PreparerInFile, items: [Facts]) {
 
   for question in Question.all {
     ids = ids_to_ask_about(items, question)
-    tx.execute("update {joint.items_added()} set question = {question} where id = any({ids})")
+    tx.execute("update {joint.stored_items()} set question = {question} where id = any({ids})")
   }
 }

@@ -101,36 +101,27 @@ pub fn InFile.items(self) -> sql.Rows<Filed> {
     """
 }
 
-pub fn InFile.items_added(self) -> sql.Writable<Items, sql.Everyone> {
+// What was added to the file or moved into it, and hasn't been moved out. That leaves out what an
+// own file got from the joint file.
+pub fn InFile.stored_items(self) -> sql.Writable<Items, sql.Everyone> {
   Items.rows().restrict_to("file_id = {@id}")
 }
 
 // This is the only way to change an item's file.
-pub fn PreparerInBoth.items_to_move(self) -> sql.Writable<Items, sql.Everyone> {
+pub fn PreparerInBothOwnFiles.items_to_move(self) -> sql.Writable<Items, sql.Everyone> {
   Items.rows().restrict_to("file_id = {@from.id}", after_write: "file_id = {@to.id}")
 }
 
 // All that the file has, including what came from the joint file.
-pub fn PreparerWithJoint.items_to_correct(self) -> sql.Writable<Items, sql.Everyone> {
-  Items.rows().where("id in (select filing.item_id from {@preparer.file.filings()})")
+pub fn PreparerInFileAndJoint.items_to_correct(self) -> sql.Writable<Items, sql.Everyone> {
+  Items.rows().where("id in (select filing.item_id from {@file.filings()})")
 }
 
 pub fn InFile.contents(self) -> sql.Rows<Contents> {
   Contents.rows().where("item_id in (select filing.item_id from {@filings()})").read_only()
 }
 
-pub fn InFile.contents_added(self) -> sql.Writable<Contents, sql.Everyone> {
-  Contents.rows().restrict_to("item_id in (select item.id from {@items_added()})")
-}
-
-// Returns the couple's dependents in all three of their files, so it's only for a preparer. Another
-// call for that couple waits until this transaction ends.
-pub fn PreparerInFile.lock_dependents(self, edit tx: Tx) -> sql.Rows<Items> {
-  // The two own files have separate locks, and it's too late to take the joint file's.
-  joint_id = @file.joint_id else @file.id
-  lock_name = "dependents of {joint_id}"
-  tx.execute("select pg_advisory_xact_lock(hashtextextended({lock_name}, 0))")
-
-  files = Files.rows().where("id = {joint_id} or joint_id = {joint_id}")
-  Items.rows().where("kind = 'dependent' and file_id in (select file.id from {files})").read_only()
+// The bytes of the documents in `stored_items`.
+pub fn InFile.stored_contents(self) -> sql.Writable<Contents, sql.Everyone> {
+  Contents.rows().restrict_to("item_id in (select item.id from {@stored_items()})")
 }
