@@ -7,7 +7,7 @@ import server/auth
 import server/db { Page, Tx }
 import server/http
 import server/verbs { Verbs }
-import ./access { Client, Clients, Preparer }
+import ./access { Client, Clients, Preparer, Role }
 import ./ownership { Side }
 import ./query { NoQuery, OnlyNames, Paging }
 
@@ -36,7 +36,11 @@ pub Details is Json
 pub Details is Row
 
 data Profile is Json, Row { id: Uuid, file_id: Uuid, side: Side, details: Details }
-data Listed is Json, Row { id: Uuid, file_id: Uuid, side: Side, name: Text }
+
+// A client without their contact details, so their partner may be shown it.
+pub data Listed { id: Uuid, file_id: Uuid, side: Side, name: Text }
+pub Listed is Json
+pub Listed is Row
 
 fn show_me(me: Client, edit tx: Tx, _: NoQuery) -> Profile {
   error.found(tx.find<Profile>(me.own_row(), me.id))
@@ -64,15 +68,8 @@ fn show_client(preparer: Preparer, edit tx: Tx, id: Uuid, _: NoQuery) -> Profile
   error.found(tx.find<Profile>(access.all_clients(preparer), id))
 }
 
-// A preparer finds a file by its client's name, so a client mustn't be able to take another's.
 fn change_my_details(me: Client, edit tx: Tx, _: NoQuery, changes: http.Patch<Details>) {
-  saved = error.found(tx.find_for_update<Profile>(me.own_row(), me.id))
-  details = changes.applied_to(saved.details)
-  if details.name != saved.details.name {
-    fail error.forbidden("only a preparer may change a name")
-  }
-
-  tx.save(me.own_row(), saved, Profile { ..saved, details })
+  save_details(edit tx, me.own_row(), me.id, changes, by: :client)
 }
 
 fn change_details(
@@ -82,9 +79,25 @@ fn change_details(
   _: NoQuery,
   changes: http.Patch<Details>,
 ) {
-  clients = access.all_clients(preparer)
+  save_details(edit tx, access.all_clients(preparer), id, changes, by: :preparer)
+}
+
+fn save_details(
+  edit tx: Tx,
+  clients: sql.Writable<Clients, sql.Everyone>,
+  id: Uuid,
+  changes: http.Patch<Details>,
+  by: Role,
+) {
   saved = error.found(tx.find_for_update<Profile>(clients, id))
-  tx.save(clients, saved, Profile { ..saved, details: changes.applied_to(saved.details) })
+  details = changes.applied_to(saved.details)
+
+  // A preparer finds a file by its client's name, so a client mustn't be able to take another's.
+  if by != :preparer and details.name != saved.details.name {
+    fail error.forbidden("only a preparer may change a name")
+  }
+
+  tx.save(clients, saved, Profile { ..saved, details })
 }
 
 // The client's last token stops working.

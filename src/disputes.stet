@@ -11,7 +11,8 @@ import server/verbs { Verbs }
 import ./access { InFile, Preparer, PreparerInFile }
 import ./items
 import ./ownership { Owners, Shares }
-import ./query { NoQuery, OnlyNames, Paging }
+import ./query { ByJointFile, NoQuery, OnlyNames, Paging }
+import ./requests
 import ./separation
 import ./sorting { Facts, Kind, Question }
 import ./titles { KeptTitles, ShownTitles }
@@ -34,7 +35,7 @@ fn disputable_item(edit tx: Tx, file: InFile, id: Uuid) -> Facts {
   }
 
   if tx.one<Bool>("select is_closed from {file.filings()} where item_id = {id}") == true {
-    fail error.conflict("that request is closed", code: "closed")
+    fail requests.closed_error()
   }
 
   item
@@ -143,13 +144,11 @@ fn Waiting.as_asked(self) -> Asked {
   }
 }
 
-data Filter is http.Query { file_id: Uuid? = none }
-
 fn list_questions(
   preparer: Preparer,
   edit tx: Tx,
-  _: OnlyNames<Filter, Paging>,
-  filter: Filter,
+  _: OnlyNames<ByJointFile, Paging>,
+  filter: ByJointFile,
   paging: Paging,
 ) -> Page<Asked> {
   var rows: sql.Rows<Waiting> =

@@ -72,8 +72,10 @@ fn check_body_is_the_file(request: http.Request) {
   }
 }
 
-// In lower case. `Request.header` would refuse a paper whose content type comes twice, or has a
-// file name that isn't UTF-8.
+// Returns each line of a header, in lower case. Neither way of reading one does alone, since each
+// fails with 400 for a paper that should be saved: `header_bytes` if the header is sent twice, and
+// `headers_with_prefix` if it isn't UTF-8, as when a content type has a file name in Latin-1. A
+// header that's both still gets 400.
 fn header_lines(request: http.Request, name: Str) -> List<Text> {
   only = request.header_bytes(http.HeaderToRead.of(name)) catch error.Error { status: 400, .. } {
     return request.headers_with_prefix(name)

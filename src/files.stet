@@ -1,13 +1,12 @@
 // The routes for client files.
 import json { Json }
-import sql { Row }
 import uuid { Uuid }
 import server/db { Tx }
 import server/http { Created }
 import server/row
 import server/verbs { Verbs }
 import ./access { InFile, Preparer }
-import ./clients { Details }
+import ./clients { Details, Listed }
 import ./ownership { Side }
 import ./query { NoQuery }
 
@@ -37,8 +36,7 @@ fn add_client(edit tx: Tx, preparer: Preparer, file_id: Uuid, side: Side, new: D
     """))
 }
 
-data Member is Json, Row { id: Uuid, side: Side, name: Text, file_id: Uuid }
-data Overview is Json { id: Uuid, stage: Text, joint_id: Uuid?, clients: List<Member> }
+data Overview is Json { id: Uuid, stage: Text, joint_id: Uuid?, clients: List<Listed> }
 
 fn show_file(file: InFile, edit tx: Tx, _: NoQuery) -> Overview {
   stage = match file.stage {
@@ -47,6 +45,6 @@ fn show_file(file: InFile, edit tx: Tx, _: NoQuery) -> Overview {
     :own(_) => "own"
   }
 
-  clients = tx.all<Member>("select * from {file.clients()} order by side")
+  clients = tx.all<Listed>("select * from {file.clients()} order by side")
   Overview { id: file.id, stage, joint_id: file.joint_id, clients }
 }

@@ -10,7 +10,7 @@ import ./access { Filed, InFile, Preparer, PreparerInBothOwnFiles }
 import ./documents
 import ./items
 import ./ownership { Side }
-import ./query { NoQuery, OnlyNames, Paging }
+import ./query { ByJointFile, NoQuery, OnlyNames, Paging }
 import ./requests
 import ./sorting { Kind }
 
@@ -48,9 +48,7 @@ fn check_may_move(item: Filed, origin: Origin) {
     fail error.conflict("that document counts as the client's own upload", code: "clients_own")
   }
 
-  if item.is_closed {
-    fail error.conflict("that request is closed", code: "closed")
-  }
+  if item.is_closed { fail requests.closed_error() }
 }
 
 // `answers` is a request in the new file, for the document to close.
@@ -131,13 +129,11 @@ Moved is Row {
   by as "moved_by"
 }
 
-data Filter is http.Query { file_id: Uuid? = none }
-
 fn list_moves(
   preparer: Preparer,
   edit tx: Tx,
-  _: OnlyNames<Filter, Paging>,
-  filter: Filter,
+  _: OnlyNames<ByJointFile, Paging>,
+  filter: ByJointFile,
   paging: Paging,
 ) -> Page<Moved> {
   var rows: sql.Rows<Moved> = """

@@ -3,11 +3,16 @@
 import error
 import format
 import url
+import uuid { Uuid }
 import server/http
 import server/owned
 
 // Reads a list's `after` and `limit` from the query string.
 pub type Paging = owned.Wanted<200>
+
+// Narrows a list to one couple. It's their joint file's id, so an own file's matches nothing.
+pub data ByJointFile { file_id: Uuid? = none }
+pub ByJointFile is http.Query
 
 pub data Empty {}
 pub Empty is http.Query

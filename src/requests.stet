@@ -23,6 +23,9 @@ fn list_owed(me: Client, edit tx: Tx, _: OnlyNames<Paging>, paging: Paging) -> P
   tx.page<Owed>(owed, "created_at, id", paging.page())
 }
 
+// A closed request can't be answered, disputed, decided or moved.
+pub fn closed_error() -> error.Error { error.conflict("that request is closed", code: "closed") }
+
 // Fails with 404 unless the file has this request.
 fn find_request(edit tx: Tx, file: InFile, id: Uuid) -> Filed {
   error.found(tx.find<Filed>(file.items().where("kind = 'request'"), id))
@@ -69,9 +72,7 @@ fn as_answer(paper: Facts, request: Filed) -> Facts {
 // settles whose the document is.
 pub fn answer(edit tx: Tx, file: InFile, id: Uuid, document_id: Uuid) {
   request = find_request(edit tx, file, id)
-  if request.is_closed {
-    fail error.conflict("that request is closed", code: "closed")
-  }
+  if request.is_closed { fail closed_error() }
 
   if file.stage == :joint {
     paper = row.required(tx.find<Facts>(file.stored_items(), document_id))
