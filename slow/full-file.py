@@ -7,9 +7,8 @@ import os
 import sys
 
 sys.path.insert(0, os.path.join(os.path.dirname(os.path.abspath(__file__)), "..", "test"))
-from serving import PREPARER, call, open_file, server, sign_in, timed, whole_list
+from serving import MAX_ITEMS, PREPARER, call, open_file, server, sign_in, timed, whole_list
 
-MAX_ITEMS = 10_000
 TITLE = "é" * 200
 SAMPLES = [
     {"kind": "request", "title": TITLE, "owners": "both"},

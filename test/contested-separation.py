@@ -6,7 +6,7 @@ A trigger makes it as slow as a full file's, so that the result doesn't depend o
 import time
 from concurrent.futures import ThreadPoolExecutor
 
-from serving import PREPARER, call, open_file, send, server, sign_in, sql, timed
+from serving import PREPARER, call, open_file, send, separate, server, sign_in, sql, timed
 
 # A separation adds two files, so this makes it take three seconds.
 SLOW_SEPARATIONS = """
@@ -42,7 +42,7 @@ def separate_during(write, pool):
     request, before, after = writes_to(opened)[write]
     stranger, their_file = sign_in(open_file()["first_client_id"])
 
-    separation = pool.submit(call, PREPARER, "POST", f"/files/{opened['id']}/separation")
+    separation = pool.submit(separate, opened["id"])
     elsewhere = pool.submit(repeat_until, separation, (stranger, "POST", f"{their_file}/documents?title=A", b"a"))
     statuses = repeat_until(separation, request)
     separation.result()

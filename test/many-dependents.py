@@ -2,15 +2,9 @@
 """A second dependent of the same title, new or corrected, is refused in real races and among three full files."""
 from concurrent.futures import ThreadPoolExecutor
 
-from serving import PREPARER, call, open_file, send, server, sql, timed, whole_list
+from serving import MAX_ITEMS, PREPARER, call, fill, open_file, send, separate, server, sql, timed, whole_list
 
-MAX_ITEMS = 10_000
 LONG_NAME = "ᾇ" * 190  # A letter with three accents is slow to compare.
-
-
-def separate(joint_id):
-    separated = call(PREPARER, "POST", f"/files/{joint_id}/separation")
-    return [separated["first_file_id"], separated["second_file_id"]]
 
 
 def add_dependent(file_id, title):
@@ -28,13 +22,7 @@ def correct_dependent(file_id, item_id, title):
 
 
 def leave_room_for_one(file_id, name):
-    sql(f"""
-        with added as (
-          insert into item (file_id, kind, title, owners, first_share, second_share, others_share)
-          select id, 'dependent', '{name} ' || n, coalesce(side, 'both'), 0, 0, 0
-          from file, generate_series(1, {MAX_ITEMS - 1}) n where id = '{file_id}'
-          returning file_id, id)
-        insert into filing (file_id, item_id) select * from added""")
+    fill(file_id, MAX_ITEMS - 1, ["dependent"], f"{name} #")
 
 
 with server():

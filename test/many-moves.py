@@ -3,17 +3,11 @@
 import os
 from concurrent.futures import ThreadPoolExecutor
 
-from serving import PREPARER, call, open_file, send, server, sign_in, sql, timed, whole_list
+from serving import MAX_ITEMS, PREPARER, call, fill, open_file, send, separate, server, sign_in, timed, whole_list
 
-MAX_ITEMS = 10_000
 MAX_BYTES = 1 << 30
 MAX_DOCUMENT_BYTES = 20 << 20
 ROUNDS = 40
-
-
-def separate(opened):
-    separated = call(PREPARER, "POST", f"/files/{opened['id']}/separation")
-    return [separated["first_file_id"], separated["second_file_id"]]
 
 
 def upload(file_id, document, expect=201):
@@ -29,7 +23,7 @@ def race():
     opened = open_file()
     joint = f"/files/{opened['id']}"
     deed = call(PREPARER, "POST", f"{joint}/items", {"kind": "request", "title": "Deed", "owners": "both"})["id"]
-    own_ids = separate(opened)
+    own_ids = separate(opened["id"])
     clients = [sign_in(opened["first_client_id"]), sign_in(opened["second_client_id"])]
     paper = upload(own_ids[0], b"a deed")
 
@@ -59,18 +53,8 @@ def race():
 
 
 def leave_room(file_id, free_bytes):
-    """It also leaves room for two items. These bytes compress well, so they take little disk."""
-    size, left_over = divmod(MAX_BYTES - free_bytes, MAX_ITEMS - 2)
-    sql(f"""
-        with added as (
-            insert into item (file_id, kind, title, owners, first_share, second_share, others_share)
-            select id, 'document', 'Receipt', side, 0, 0, 0
-            from file, generate_series(1, {MAX_ITEMS - 2}) where id = '{file_id}'
-            returning file_id, id),
-          saved as (
-            insert into content
-            select id, convert_to(repeat('a', {size} + (row_number() over () <= {left_over})::int), 'UTF8') from added)
-        insert into filing (file_id, item_id) select * from added""")
+    """It also leaves room for two items."""
+    fill(file_id, MAX_ITEMS - 2, ["document"], "Receipt", total_bytes=MAX_BYTES - free_bytes)
 
 
 with server():
@@ -78,7 +62,7 @@ with server():
         for _ in range(5):
             race()
 
-    anns_id, bos_id = separate(open_file())
+    anns_id, bos_id = separate(open_file()["id"])
     with timed("filling two files"), ThreadPoolExecutor(2) as pool:
         list(pool.map(leave_room, [anns_id, bos_id], [MAX_DOCUMENT_BYTES + 1, MAX_DOCUMENT_BYTES]))
     document = os.urandom(MAX_DOCUMENT_BYTES)

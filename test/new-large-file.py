@@ -6,7 +6,7 @@ A second join to the filings once made it at least twenty times slower.
 """
 import time
 
-from serving import PREPARER, call, open_file, server, sign_in, sql, timed, whole_list
+from serving import PREPARER, call, fill, open_file, separate, server, sign_in, sql, timed, whole_list
 
 TABLES = ["file", "client", "item", "filing"]
 OF_EACH_KIND = 3333
@@ -19,16 +19,8 @@ def gather_statistics():
 
 
 def open_large_file():
-    """Adding these through the routes takes half a minute, as slow/full-file.py does."""
     opened = open_file()
-    sql(f"""
-        with added as (
-          insert into item (file_id, kind, title, owners, first_share, second_share, others_share, created_at)
-          select '{opened["id"]}', kind, repeat('a', 200), 'both', share, share, 0, clock_timestamp()
-          from generate_series(1, {OF_EACH_KIND}),
-            (values ('request', 0), ('dependent', 0), ('property', 50)) sample (kind, share)
-          returning file_id, id)
-        insert into filing (file_id, item_id) select * from added""")
+    fill(opened["id"], OF_EACH_KIND, ["request", "dependent", "property"], "a" * 200, created_at="clock_timestamp()")
     return opened
 
 
@@ -45,7 +37,7 @@ def best_time(a_list):
 
 def separate_and_read(opened):
     with timed("the separation"):
-        call(PREPARER, "POST", f"/files/{opened['id']}/separation")
+        separate(opened["id"])
     bo, bos_file = sign_in(opened["second_client_id"])
     lists = {
         "items": (bo, f"{bos_file}/items", 2 * OF_EACH_KIND),
@@ -69,10 +61,10 @@ with server():
 
     # At first, Postgres only knows of small files.
     for _ in range(50):
-        joint = f"/files/{open_file()['id']}"
+        joint_id = open_file()["id"]
         for _ in range(5):
-            call(PREPARER, "POST", f"{joint}/items", {"kind": "request", "title": "W-2", "owners": "both"})
-        call(PREPARER, "POST", f"{joint}/separation")
+            call(PREPARER, "POST", f"/files/{joint_id}/items", {"kind": "request", "title": "W-2", "owners": "both"})
+        separate(joint_id)
     gather_statistics()
     separate_and_read(open_large_file())
 
