@@ -35,11 +35,13 @@ These are in a client's words.
 ### Titles
 - In comparing dependents' titles, any whitespace is a space, and an accented letter is the same whether it's typed as one character or two. Case follows Unicode's default rules, so "ß" matches "SS", and Turkish "ı" doesn't match "I".
 - A correction frees a dependent's old title, unless that's kept for the former partner, who could still be given the dependent. It may change the case or spacing of a title that a file already holds twice.
-- While the clients' titles differ, a correction in the joint file needs `for_both` even if it's the title that one of them already has.
+- The clients' titles for an item differ even if only in case or spacing, and even if one of them doesn't have it. A correction in the joint file then needs `for_both` even if it's the title that one of them already has.
+- An entry in the record of moves keeps the title that the item had then.
 
 ### Callers and limits
 - Every preparer can reach every file.
 - A refused write changes nothing.
+- An upload may have any content type that isn't `multipart/`, or none. Its 415 comes before the 400 for a `Content-Range`.
 - A query's names are checked after the caller and the file, and before any value or the body. They have to match in case, and `field` has the first that doesn't, even if it has no value.
 - `GET /moves?file_id=` lists nothing for an id that isn't a joint file's.
 - A document has from 1 byte to 20 MiB, a title or a name up to 200 characters, and an email, a phone or an address up to 500. Up to 10,000 items and 1 GiB can be added to a file, not counting what it got from the joint file. A moved item counts only toward the file that it's in now.
